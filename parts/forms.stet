@@ -1,0 +1,99 @@
+// The form that a master type takes in each view.
+part of schemaviews
+
+pub table View | suffix: Str {
+  response     | ""
+  creation     | "Create"
+  update       | "Update"  // A JSON Merge Patch (RFC 7396).
+  record       | "Record"  // The full record, which only the server sees.
+}
+
+fn View.shows(self, member: Field) -> Bool {
+  match self {
+    :creation | :update => not member.is_server_assigned
+    :response => not member.is_write_only
+    :record => true
+  }
+}
+
+// An update replaces a list whole, so its items have to be as complete as at creation.
+fn View.inside_list(self) -> View {
+  if self == :update { :creation } else { self }
+}
+
+// A master type, as one view sees it.
+data Variant { type_name: Text, view: View }
+
+// A named type of a derived schema, and the master type that it comes from.
+pub data Definition { type_name: Text, form: Form }
+
+pub type Form =
+  | scalar(Scalar)
+  | list(Form, Bounds<Size>)
+  | map(Form)
+  | object(ObjectForm)
+  | reference(Text)  // The name of a definition.
+  | removable(Form)  // The form, or null to remove what's stored.
+
+// An object may have no members but its properties.
+pub data ObjectForm { properties: List<Property> }
+
+pub data Property { name: Text, form: Form, is_required: Bool, default: json.Tree? }
+
+fn Body.form(self, view: View, name_of: fn(Variant) -> Text) -> Form {
+  match self {
+    :alias(shape) => shape.form(view, name_of)
+    :object(described) => {
+      shown = described.fields.filter(member => view.shows(member))
+      :object(ObjectForm { properties: shown.map(member => member.property(view, name_of)) })
+    }
+  }
+}
+
+fn Field.property(self, view: View, name_of: fn(Variant) -> Text) -> Property {
+  form = @shape.form(view, name_of)
+  Property {
+    name: @name,
+    form: if view == :update and not @is_in_every_record() { :removable(form) } else { form },
+    is_required: match view {
+      :creation => @is_required and @default is none
+      :update => false
+      :response | :record => @is_in_every_record()
+    },
+
+    // In an update, a default would overwrite a field that the client meant to leave alone. In a
+    // response, it could hold write-only fields.
+    default: if view == :creation { @default } else { none },
+  }
+}
+
+fn Shape.form(self, view: View, name_of: fn(Variant) -> Text) -> Form {
+  match self {
+    :scalar(scalar) => :scalar(scalar)
+    :list(item, size) => :list(item.form(view.inside_list(), name_of), size)
+    :map(value) => {
+      form = value.form(view, name_of)
+      :map(if view == :update { :removable(form) } else { form })
+    }
+    :named(type_name) => :reference(name_of(Variant { type_name, view }))
+  }
+}
+
+// Returns the variants that this type's form refers to, in order.
+fn Body.references(self, view: View) -> List<Variant> {
+  match self {
+    :alias(shape) => if shape.reference(view) is some(variant) { [variant] } else { [] }
+    :object(described) => described.fields.filter_map(member => {
+      if view.shows(member) { member.shape.reference(view) } else { none }
+    })
+  }
+}
+
+fn Shape.reference(self, view: View) -> Variant? {
+  match self {
+    :scalar(_) => none
+    :list(item, _) => item.reference(view.inside_list())
+    :map(value) => value.reference(view)
+    :named(type_name) => Variant { type_name, view }
+  }
+}

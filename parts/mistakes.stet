@@ -1,0 +1,78 @@
+// Finds the mistakes in a master description.
+part of schemaviews
+
+// Where a case holds two names, the first is the place of the mistake, as "User" or "User.email".
+pub type Mistake =
+  | repeated_type(Text)
+  | repeated_field(Text, Text)
+  | unknown_type(Text, Text)
+  | bad_limits(Text)
+  | alias_cycle(List<Text>)
+
+Mistake is Shown {
+  fn text(self) -> Text {
+    match self {
+      :repeated_type(name) => "two types are named {name}"
+      :repeated_field(place, name) => "{place} names the field {name} twice"
+      :unknown_type(place, name) => "{place} refers to {name}, which isn't described"
+      :bad_limits(place) => "the limits of {place} allow no value, or aren't finite"
+      :alias_cycle(names) => "these aliases only name each other: {names.join(", ")}"
+    }
+  }
+}
+
+fn check_types(types: Map<Text, Body>) {
+  var renames = List<(Text, Text)>()
+  for name, body in types {
+    match body {
+      :object(described) => check_object(name, described, types)
+      :alias(shape) => {
+        check_shape(name, shape, types)
+        if shape is :named(target) { renames.push((name, target)) }
+      }
+    }
+  }
+
+  // Such a cycle never gets to a value, so a validator would follow it forever.
+  if graph.dependency_order(types.keys(), renames) is :cycle(names) {
+    fail Mistake.alias_cycle(names)
+  }
+}
+
+fn check_object(name: Str, described: Object, types: Map<Text, Body>) {
+  var field_names = Set<Text>()
+  for member in described.fields {
+    if not field_names.add(member.name) { fail Mistake.repeated_field(name, member.name) }
+    check_shape("{name}.{member.name}", member.shape, types)
+  }
+}
+
+fn check_shape(place: Str, shape: Shape, types: Map<Text, Body>) {
+  match shape {
+    :scalar(scalar) => if not scalar.has_good_limits() { fail Mistake.bad_limits(place) }
+    :list(item, size) => {
+      if is_reversed(size) { fail Mistake.bad_limits(place) }
+      check_shape(place, item, types)
+    }
+    :map(value) => check_shape(place, value, types)
+    :named(name) => if not types.has(name) { fail Mistake.unknown_type(place, name) }
+  }
+}
+
+fn Scalar.has_good_limits(self) -> Bool {
+  match self {
+    :text(length, _) => not is_reversed(length)
+    :choice(options) => not options.is_empty()
+    :integer(range) => not is_reversed(range)
+    :number(range) => {
+      low = range.min else -F64.max_value()
+      high = range.max else F64.max_value()
+      low.is_finite() and high.is_finite() and low <= high
+    }
+    :boolean => true
+  }
+}
+
+fn is_reversed<T: Ordered>(bounds: Bounds<T>) -> Bool {
+  bounds.min is some(low) and bounds.max is some(high) and low > high
+}

@@ -1,0 +1,20 @@
+import schemaviews { ObjectForm, Schema }
+
+pub fn object_named(schema: Schema, name: Str) -> ObjectForm {
+  :object(found) = schema.definitions[name].form else panic("{name} isn't an object")
+  found
+}
+
+// Lists a definition's properties, with a ! after those that are required, a ? after those that
+// null removes, and any default.
+pub fn outline(schema: Schema, name: Str) -> Text {
+  entries = object_named(schema, name).properties.map(property => {
+    var entry = copy property.name
+    if property.is_required { entry.add("!") }
+    if property.form is :removable(_) { entry.add("?") }
+    if property.default is some(value) { entry.add("={value.json()}") }
+    entry
+  })
+
+  entries.join(" ")
+}
