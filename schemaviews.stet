@@ -5,13 +5,14 @@ pub module
 import graph
 import json
 
-part parts/describing, parts/mistakes, parts/forms
+part parts/describing, parts/mistakes, parts/forms, parts/sharing
 
 // A description that has been checked. Every name in it refers to something.
-pub type Master { types: Map<Text, Body> }
+pub type Master { types: Map<Text, Body>, names: Map<Variant, Text> }
 
 // Checks a description. Its types may come in any order, and may refer to each other in cycles.
-pub fn Master.new(types: [NamedType]) -> Master fails Mistake {
+// `separator` goes between a type's name and a view's suffix, as in "User-Create".
+pub fn Master.new(types: [NamedType], separator: Str = "") -> Master fails Mistake {
   var bodies = Map<Text, Body>()
   for named_type in types {
     if bodies.has(named_type.name) { fail Mistake.repeated_type(named_type.name) }
@@ -19,7 +20,7 @@ pub fn Master.new(types: [NamedType]) -> Master fails Mistake {
   }
 
   check_types(bodies)
-  Master { types: bodies }
+  Master { types: bodies, names: name_variants(bodies, separator) }
 }
 
 // One view of one resource.
@@ -35,13 +36,10 @@ pub fn Master.derive(self, resource: Str, view: View) -> Schema fails UnknownRes
   start = Variant { type_name: resource, view }
   var definitions = Map<Text, Definition>()
   for variant in graph.reachable([start], each => @body(each.type_name).references(each.view)) {
-    definitions[name_of(variant)] = Definition {
-      type_name: variant.type_name,
-      form: @body(variant.type_name).form(variant.view, name_of),
-    }
+    definitions[@name_of(variant)] = @define(variant)
   }
 
-  Schema { root: name_of(start), definitions }
+  Schema { root: @name_of(start), definitions }
 }
 
 pub data UnknownResource { name: Text }
@@ -54,4 +52,11 @@ fn Master.body(self, type_name: Str) -> read Body {
   @types.get(type_name) else panic("a master's names were checked when it was made")
 }
 
-fn name_of(variant: Variant) -> Text { variant.type_name + variant.view.suffix }
+fn Master.name_of(self, variant: Variant) -> Str {
+  @names.get(variant) else panic("each of a master's types is named in every view")
+}
+
+fn Master.define(self, variant: Variant) -> Definition {
+  form = @body(variant.type_name).form(variant.view, inner => @name_of(inner))
+  Definition { type_name: variant.type_name, form }
+}

@@ -1,6 +1,7 @@
 // The form that a master type takes in each view.
 part of schemaviews
 
+// When views share a definition, it's named for the one that comes first here.
 pub table View | suffix: Str {
   response     | ""
   creation     | "Create"

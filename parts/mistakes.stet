@@ -8,6 +8,7 @@ pub type Mistake =
   | unknown_type(Text, Text)
   | bad_limits(Text)
   | alias_cycle(List<Text>)
+  | name_clash(Text)
 
 Mistake is Shown {
   fn text(self) -> Text {
@@ -17,6 +18,7 @@ Mistake is Shown {
       :unknown_type(place, name) => "{place} refers to {name}, which isn't described"
       :bad_limits(place) => "the limits of {place} allow no value, or aren't finite"
       :alias_cycle(names) => "these aliases only name each other: {names.join(", ")}"
+      :name_clash(name) => "two schemas would be named {name}: rename a type, or use a separator"
     }
   }
 }
