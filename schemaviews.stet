@@ -5,7 +5,7 @@ pub module
 import graph
 import json
 
-part parts/describing, parts/mistakes, parts/forms, parts/sharing
+part parts/describing, parts/mistakes, parts/forms, parts/sharing, parts/writing
 
 // A description that has been checked. Every name in it refers to something.
 pub type Master { types: Map<Text, Body>, names: Map<Variant, Text> }

@@ -1,3 +1,4 @@
+import json
 import schemaviews { ObjectForm, Schema }
 
 pub fn object_named(schema: Schema, name: Str) -> ObjectForm {
@@ -18,3 +19,5 @@ pub fn outline(schema: Schema, name: Str) -> Text {
 
   entries.join(" ")
 }
+
+pub fn parse(source: Str) -> json.Tree { json.parse(source).tree() }

@@ -1,0 +1,64 @@
+import schemaviews {
+  Master, Shape, alias, boolean, choice, field, integer, list, map, named, number, object, text,
+}
+import ./helpers { parse }
+
+fn written(shape: Shape) -> Text {
+  Master.new([alias("It", shape)]).derive("It", :response).json_definitions("").at("It").json()
+}
+
+test "each shape is written with its limits" {
+  expect written(text()) == `{"type":"string"}`
+  expect written(text(1, 9, "email"))
+    == `{"type":"string","minLength":1,"maxLength":9,"format":"email"}`
+  expect written(choice(["a", "b"])) == `{"type":"string","enum":["a","b"]}`
+  expect written(integer(-1, 1)) == `{"type":"integer","minimum":-1,"maximum":1}`
+  expect written(number(max: 0.5)) == `{"type":"number","maximum":0.5}`
+  expect written(list(boolean(), 1, 2))
+    == `{"type":"array","items":{"type":"boolean"},"minItems":1,"maxItems":2}`
+  expect written(map(boolean())) == `{"type":"object","additionalProperties":{"type":"boolean"}}`
+}
+
+fn notes() -> Master {
+  Master.new([
+    object("Note", [
+      field("id", integer()).server_assigned().required(),
+      field("body", text()).required(),
+      field("pinned", boolean()).defaults_to(:bool(false)),
+      field("reply", named("Note")),
+    ]),
+  ])
+}
+
+test "a document stands by itself" {
+  expect notes().derive("Note", :creation).json_schema() == parse("""
+    \{
+      "$schema": "https://json-schema.org/draft/2020-12/schema",
+      "$ref": "#/$defs/NoteCreate",
+      "$defs": \{
+        "NoteCreate": \{
+          "type": "object",
+          "properties": \{
+            "body": \{"type": "string"},
+            "pinned": \{"type": "boolean", "default": false},
+            "reply": \{"$ref": "#/$defs/NoteCreate"}
+          },
+          "required": ["body"],
+          "additionalProperties": false
+        }
+      }
+    }
+    """)
+}
+
+test "definitions can be kept somewhere else, and an update's optional field may be null" {
+  definitions = notes().derive("Note", :update).json_definitions("#/components/schemas/")
+  expect definitions.at("NoteUpdate").at("properties").at("reply").json()
+    == `{"anyOf":[{"$ref":"#/components/schemas/NoteUpdate"},{"type":"null"}]}`
+}
+
+test "a type's name is escaped in a reference" {
+  name = "a/b~c d%é"
+  document = Master.new([alias(name, text())]).derive(name, :response).json_schema()
+  expect document.at("$ref").as_text() == "#/$defs/a~1b~0c%20d%25%C3%A9"
+}
