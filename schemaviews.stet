@@ -5,7 +5,7 @@ pub module
 import graph
 import json
 
-part parts/describing, parts/mistakes, parts/forms, parts/sharing, parts/writing
+part parts/describing, parts/mistakes, parts/forms, parts/sharing, parts/writing, parts/checking
 
 // A description that has been checked. Every name in it refers to something.
 pub type Master { types: Map<Text, Body>, names: Map<Variant, Text> }
@@ -20,7 +20,9 @@ pub fn Master.new(types: [NamedType], separator: Str = "") -> Master fails Mista
   }
 
   check_types(bodies)
-  Master { types: bodies, names: name_variants(bodies, separator) }
+  master = Master { types: bodies, names: name_variants(bodies, separator) }
+  master.check_values()
+  master
 }
 
 // One view of one resource.

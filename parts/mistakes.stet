@@ -1,7 +1,7 @@
 // Finds the mistakes in a master description.
 part of schemaviews
 
-// Where a case holds two names, the first is the place of the mistake, as "User" or "User.email".
+// Most cases begin with the place of the mistake, such as "User" or "User.email".
 pub type Mistake =
   | repeated_type(Text)
   | repeated_field(Text, Text)
@@ -9,6 +9,7 @@ pub type Mistake =
   | bad_limits(Text)
   | alias_cycle(List<Text>)
   | name_clash(Text)
+  | bad_default(Text, Invalid)
 
 Mistake is Shown {
   fn text(self) -> Text {
@@ -19,6 +20,7 @@ Mistake is Shown {
       :bad_limits(place) => "the limits of {place} allow no value, or aren't finite"
       :alias_cycle(names) => "these aliases only name each other: {names.join(", ")}"
       :name_clash(name) => "two schemas would be named {name}: rename a type, or use a separator"
+      :bad_default(place, why) => "the default of {place} doesn't fit: {why}"
     }
   }
 }
@@ -77,4 +79,24 @@ fn Scalar.has_good_limits(self) -> Bool {
 
 fn is_reversed<T: Ordered>(bounds: Bounds<T>) -> Bool {
   bounds.min is some(low) and bounds.max is some(high) and low > high
+}
+
+// A default stands in for what a client would have sent, so it has to pass as a creation.
+fn Master.check_values(self) {
+  var definitions = Map<Text, Definition>()
+  for type_name, _ in @types {
+    variant = Variant { type_name, view: :creation }
+    definitions[@name_of(variant)] = @define(variant)
+  }
+
+  for type_name, body in @types {
+    :object(described) = body else continue
+    for member in described.fields {
+      value = member.default else continue
+      form = member.shape.form(:creation, variant => @name_of(variant))
+      check_value(value, form, definitions) catch why {
+        fail Mistake.bad_default("{type_name}.{member.name}", why)
+      }
+    }
+  }
 }

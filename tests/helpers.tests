@@ -21,3 +21,10 @@ pub fn outline(schema: Schema, name: Str) -> Text {
 }
 
 pub fn parse(source: Str) -> json.Tree { json.parse(source).tree() }
+
+// Returns what's wrong with a JSON text, or "ok".
+pub fn verdict(schema: Schema, source: Str) -> Text {
+  value = parse(source)
+  schema.check(value) catch problem { return "{problem}" }
+  "ok"
+}

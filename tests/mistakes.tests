@@ -1,6 +1,7 @@
 import schemaviews {
   Master, Mistake, Shape, alias, choice, field, integer, list, map, named, number, object, text,
 }
+import ./helpers { parse }
 
 fn master_with(shape: Shape) -> Master { Master.new([object("Item", [field("value", shape)])]) }
 
@@ -47,4 +48,16 @@ test "aliases can't only name each other" {
 test "a mistake says where it is" {
   mistake = Mistake.unknown_type("Item.value", "Nothing")
   expect "{mistake}" == "Item.value refers to Nothing, which isn't described"
+}
+
+test "a default has to be something that a client could have sent" {
+  owner = object("Owner", [field("id", integer()).server_assigned(), field("name", text())])
+  with_owner = field("owner", named("Owner")).defaults_to(parse(`{"name": "nobody"}`))
+  _ = Master.new([object("Item", [with_owner]), owner])
+
+  with_id = field("owner", named("Owner")).defaults_to(parse(`{"id": 1}`))
+  expect Master.new([object("Item", [with_id]), owner]) fails :bad_default("Item.owner", _)
+
+  size = field("size", integer(min: 1)).defaults_to(parse(each("0", "null", `"1"`)))
+  expect Master.new([object("Item", [size])]) fails :bad_default("Item.size", _)
 }

@@ -1,0 +1,131 @@
+// Checks a JSON value against a derived schema, as a JSON Schema validator would.
+part of schemaviews
+
+// The path is a JSON Pointer, such as "/members/0/name". It's empty for the whole value.
+pub data Invalid { path: Text, problem: Text }
+
+Invalid is Shown {
+  fn text(self) -> Text {
+    "{if @path.is_empty() { "the value" } else { @path }} {@problem}"
+  }
+}
+
+// Fails with the first problem that it finds. It doesn't check the format of a text.
+pub fn Schema.check(self, value: json.Tree) fails Invalid {
+  check_value(value, :reference(@root), @definitions)
+}
+
+fn check_value(value: json.Tree, form: Form, definitions: Map<Text, Definition>) fails Invalid {
+  match form {
+    :scalar(scalar) => check_scalar(value, scalar)
+    :list(item_form, size) => {
+      :list(items) = value else fail invalid("must be an array")
+      check_count(items.size, size, "item")
+      for index, item in items {
+        check_value(item, item_form, definitions) catch e { fail e.inside("{index}") }
+      }
+    }
+    :map(value_form) => {
+      :object(members) = value else fail invalid("must be an object")
+      for index, key in members.names {
+        check_value(members.values[index], value_form, definitions) catch e { fail e.inside(key) }
+      }
+    }
+    :object(described) => check_members(value, described, definitions)
+    :reference(name) => {
+      definition = definitions.get(name) else panic("a schema defines all that it refers to")
+      check_value(value, definition.form, definitions)
+    }
+    :removable(kept) => if value is not :null { check_value(value, kept, definitions) }
+  }
+}
+
+fn check_members(value: json.Tree, described: ObjectForm, definitions: Map<Text, Definition>)
+    fails Invalid {
+  :object(members) = value else fail invalid("must be an object")
+  var known_count = 0
+  for property in described.properties {
+    if value.get(property.name) is some(member) {
+      known_count += 1
+      check_value(member, property.form, definitions) catch e { fail e.inside(property.name) }
+    } else if property.is_required {
+      fail invalid("is required").inside(property.name)
+    }
+  }
+
+  if known_count < members.names.size {
+    known = Set.of(described.properties.map(property => property.name))
+    extra =
+      members.names.first_where(name => not known.has(name)) else panic("a member wasn't counted")
+    fail invalid("isn't allowed").inside(extra)
+  }
+}
+
+fn check_scalar(value: json.Tree, scalar: Scalar) fails Invalid {
+  match scalar {
+    :text(length, _) => {
+      :text(content) = value else fail invalid("must be a string")
+      check_count(content.char_count(), length, "character")
+    }
+    :choice(options) => if not (value is :text(content) and options.has(content)) {
+      fail invalid("must be one of {options.map(option => json.quote(option)).join(", ")}")
+    }
+    :integer(range) => {
+      :number(amount) = value else fail invalid("must be an integer")
+      if not is_whole(amount) { fail invalid("must be an integer") }
+      check_range(amount, range, json.from_int)
+    }
+    :number(range) => {
+      :number(amount) = value else fail invalid("must be a number")
+      check_range(amount, range, json.from_float)
+    }
+    :boolean => if value is not :bool(_) { fail invalid("must be true or false") }
+  }
+}
+
+fn check_count(count: Size, bounds: Bounds<Size>, noun: Str) fails Invalid {
+  if bounds.min is some(low) and count < low {
+    fail invalid("must have at least {low.with_noun(noun, "{noun}s")}")
+  }
+
+  if bounds.max is some(high) and count > high {
+    fail invalid("must have at most {high.with_noun(noun, "{noun}s")}")
+  }
+}
+
+// Each bound is compared as the JSON Schema spells it, so nothing is rounded.
+fn check_range<T>(amount: json.Number, range: Bounds<T>, write: fn(T) -> json.Tree) fails Invalid {
+  if range.min is some(low) and compare(amount, write(low)) < 0 {
+    fail invalid("must be at least {write(low).json()}")
+  }
+
+  if range.max is some(high) and compare(amount, write(high)) > 0 {
+    fail invalid("must be at most {write(high).json()}")
+  }
+}
+
+fn compare(amount: json.Number, bound: json.Tree) -> Int fails Invalid {
+  :number(limit) = bound else panic("a master's bounds are finite")
+  amount.compare(limit) else fail invalid("has too long an exponent to compare")
+}
+
+// As in JSON Schema, 1.0 and 1e3 are whole numbers.
+fn is_whole(amount: json.Number) -> Bool {
+  source = amount.source.lower_ascii()
+  (mantissa, written_exponent) = source.cut('e')
+  (integral, written_fraction) = mantissa.trim_prefix("-").cut('.')
+  digits = integral + (written_fraction else "")
+  last_nonzero = digits.bytes.find_last_where(digit => digit != '0') else return true
+
+  // The exponent has to move the point past that digit. If it's too long for an Int, its sign
+  // decides.
+  exponent = written_exponent else "0"
+  shift = exponent.to_int() else return not exponent.starts_with("-")
+  shift > last_nonzero - integral.size
+}
+
+fn invalid(problem: Str) -> Invalid { Invalid { path: "", problem } }
+
+fn Invalid.inside(take self, step: Str) -> Invalid {
+  Invalid { ..self, path: "/{pointer_step(step)}{@path}" }
+}
