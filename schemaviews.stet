@@ -10,19 +10,38 @@ part parts/describing, parts/mistakes, parts/forms, parts/sharing, parts/writing
 // A description that has been checked. Every name in it refers to something.
 pub type Master { types: Map<Text, Body>, names: Map<Variant, Text> }
 
+type Body = object(Object) | alias(Shape)
+
+data Object { fields: Map<Text, Field> }
+
 // Checks a description. Its types may come in any order, and may refer to each other in cycles.
 // `separator` goes between a type's name and a view's suffix, as in "User-Create".
 pub fn Master.new(types: [NamedType], separator: Str = "") -> Master fails Mistake {
   var bodies = Map<Text, Body>()
   for named_type in types {
     if bodies.has(named_type.name) { fail Mistake.repeated_type(named_type.name) }
-    bodies[named_type.name] = named_type.body
+    bodies[named_type.name] = named_type.body()
   }
 
   check_types(bodies)
   master = Master { types: bodies, names: name_variants(bodies, separator) }
   master.check_values()
   master
+}
+
+fn NamedType.body(self) -> Body fails Mistake {
+  match @draft {
+    :alias(shape) => :alias(shape)
+    :object(listed) => {
+      var fields = Map<Text, Field>()
+      for member in listed {
+        if fields.has(member.name) { fail Mistake.repeated_field(@name, member.name) }
+        fields[member.name] = member
+      }
+
+      :object(Object { fields })
+    }
+  }
 }
 
 // One view of one resource.

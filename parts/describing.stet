@@ -1,19 +1,17 @@
 // What a master description is made of, and the functions that build one.
 part of schemaviews
 
-pub data NamedType { name: Text, body: Body }
+pub type NamedType { name: Text, draft: Draft }
 
-pub type Body = object(Object) | alias(Shape)
-
-pub data Object { fields: List<Field> }
+type Draft = object(List<Field>) | alias(Shape)
 
 // A type with fields.
 pub fn object(name: Str, take fields: List<Field>) -> NamedType {
-  NamedType { name, body: :object(Object { fields }) }
+  NamedType { name, draft: :object(fields) }
 }
 
 // A name for any other shape, such as a choice that several fields use.
-pub fn alias(name: Str, take shape: Shape) -> NamedType { NamedType { name, body: :alias(shape) } }
+pub fn alias(name: Str, take shape: Shape) -> NamedType { NamedType { name, draft: :alias(shape) } }
 
 // Fields
 

@@ -44,17 +44,23 @@ pub data Property { name: Text, form: Form, is_required: Bool, default: json.Tre
 fn Body.form(self, view: View, name_of: fn(Variant) -> Text) -> Form {
   match self {
     :alias(shape) => shape.form(view, name_of)
-    :object(described) => {
-      shown = described.fields.filter(member => view.shows(member))
-      :object(ObjectForm { properties: shown.map(member => member.property(view, name_of)) })
-    }
+    :object(described) => :object(described.form(view, name_of))
   }
 }
 
-fn Field.property(self, view: View, name_of: fn(Variant) -> Text) -> Property {
+fn Object.form(self, view: View, name_of: fn(Variant) -> Text) -> ObjectForm {
+  var properties = List<Property>()
+  for name, member in @fields {
+    if view.shows(member) { properties.push(member.property(name, view, name_of)) }
+  }
+
+  ObjectForm { properties }
+}
+
+fn Field.property(self, name: Str, view: View, name_of: fn(Variant) -> Text) -> Property {
   form = @shape.form(view, name_of)
   Property {
-    name: @name,
+    name,
     form: if view == :update and not @is_in_every_record() { :removable(form) } else { form },
     is_required: match view {
       :creation => @is_required and @default is none
@@ -84,7 +90,7 @@ fn Shape.form(self, view: View, name_of: fn(Variant) -> Text) -> Form {
 fn Body.references(self, view: View) -> List<Variant> {
   match self {
     :alias(shape) => if shape.reference(view) is some(variant) { [variant] } else { [] }
-    :object(described) => described.fields.filter_map(member => {
+    :object(described) => described.fields.filter_map((_, member) => {
       if view.shows(member) { member.shape.reference(view) } else { none }
     })
   }

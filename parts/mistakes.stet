@@ -44,11 +44,7 @@ fn check_types(types: Map<Text, Body>) {
 }
 
 fn check_object(name: Str, described: Object, types: Map<Text, Body>) {
-  var field_names = Set<Text>()
-  for member in described.fields {
-    if not field_names.add(member.name) { fail Mistake.repeated_field(name, member.name) }
-    check_shape("{name}.{member.name}", member.shape, types)
-  }
+  for _, member in described.fields { check_shape("{name}.{member.name}", member.shape, types) }
 }
 
 fn check_shape(place: Str, shape: Shape, types: Map<Text, Body>) {
@@ -91,7 +87,7 @@ fn Master.check_values(self) {
 
   for type_name, body in @types {
     :object(described) = body else continue
-    for member in described.fields {
+    for _, member in described.fields {
       value = member.default else continue
       form = member.shape.form(:creation, variant => @name_of(variant))
       check_value(value, form, definitions) catch why {
