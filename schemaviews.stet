@@ -5,14 +5,16 @@ pub module
 import graph
 import json
 
-part parts/describing, parts/mistakes, parts/forms, parts/sharing, parts/writing, parts/checking
+part parts/describing, parts/rules, parts/mistakes
+part parts/forms, parts/carrying, parts/sharing
+part parts/writing, parts/checking
 
 // A description that has been checked. Every name in it refers to something.
 pub type Master { types: Map<Text, Body>, names: Map<Variant, Text> }
 
 type Body = object(Object) | alias(Shape)
 
-data Object { fields: Map<Text, Field> }
+data Object { fields: Map<Text, Field>, rules: List<Rule> }
 
 // Checks a description. Its types may come in any order, and may refer to each other in cycles.
 // `separator` goes between a type's name and a view's suffix, as in "User-Create".
@@ -32,14 +34,14 @@ pub fn Master.new(types: [NamedType], separator: Str = "") -> Master fails Mista
 fn NamedType.body(self) -> Body fails Mistake {
   match @draft {
     :alias(shape) => :alias(shape)
-    :object(listed) => {
+    :object(listed, rules) => {
       var fields = Map<Text, Field>()
       for member in listed {
         if fields.has(member.name) { fail Mistake.repeated_field(@name, member.name) }
         fields[member.name] = member
       }
 
-      :object(Object { fields })
+      :object(Object { fields, rules })
     }
   }
 }
@@ -80,4 +82,8 @@ fn Master.name_of(self, variant: Variant) -> Str {
 fn Master.define(self, variant: Variant) -> Definition {
   form = @body(variant.type_name).form(variant.view, inner => @name_of(inner))
   Definition { type_name: variant.type_name, form }
+}
+
+fn Object.field(self, name: Str) -> read Field {
+  @fields.get(name) else panic("a master's rules were checked when it was made")
 }

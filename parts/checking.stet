@@ -59,6 +59,10 @@ fn check_members(value: json.Tree, described: ObjectForm, definitions: Map<Text,
       members.names.first_where(name => not known.has(name)) else panic("a member wasn't counted")
     fail invalid("isn't allowed").inside(extra)
   }
+
+  if described.conflicts.first_where(conflict => conflict.applies_to(value)) is some(conflict) {
+    fail invalid(conflict.advice())
+  }
 }
 
 fn check_scalar(value: json.Tree, scalar: Scalar) fails Invalid {

@@ -3,11 +3,11 @@ part of schemaviews
 
 pub type NamedType { name: Text, draft: Draft }
 
-type Draft = object(List<Field>) | alias(Shape)
+type Draft = object(List<Field>, List<Rule>) | alias(Shape)
 
-// A type with fields.
-pub fn object(name: Str, take fields: List<Field>) -> NamedType {
-  NamedType { name, draft: :object(fields) }
+// A type with fields, and rules about which of them go together.
+pub fn object(name: Str, take fields: List<Field>, take rules: List<Rule> = []) -> NamedType {
+  NamedType { name, draft: :object(fields, rules) }
 }
 
 // A name for any other shape, such as a choice that several fields use.

@@ -36,8 +36,8 @@ pub type Form =
   | reference(Text)  // The name of a definition.
   | removable(Form)  // The form, or null to remove what's stored.
 
-// An object may have no members but its properties.
-pub data ObjectForm { properties: List<Property> }
+// An object may have no members but its properties, and none of the conflicts may apply to it.
+pub data ObjectForm { properties: List<Property>, conflicts: List<Conflict> }
 
 pub data Property { name: Text, form: Form, is_required: Bool, default: json.Tree? }
 
@@ -54,7 +54,7 @@ fn Object.form(self, view: View, name_of: fn(Variant) -> Text) -> ObjectForm {
     if view.shows(member) { properties.push(member.property(name, view, name_of)) }
   }
 
-  ObjectForm { properties }
+  ObjectForm { properties, conflicts: @conflicts(view) }
 }
 
 fn Field.property(self, name: Str, view: View, name_of: fn(Variant) -> Text) -> Property {

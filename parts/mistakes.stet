@@ -6,10 +6,13 @@ pub type Mistake =
   | repeated_type(Text)
   | repeated_field(Text, Text)
   | unknown_type(Text, Text)
+  | unknown_field(Text, Text)
+  | empty_rule(Text)
   | bad_limits(Text)
   | alias_cycle(List<Text>)
   | name_clash(Text)
   | bad_default(Text, Invalid)
+  | bad_rule_value(Text, Invalid)
 
 Mistake is Shown {
   fn text(self) -> Text {
@@ -17,10 +20,13 @@ Mistake is Shown {
       :repeated_type(name) => "two types are named {name}"
       :repeated_field(place, name) => "{place} names the field {name} twice"
       :unknown_type(place, name) => "{place} refers to {name}, which isn't described"
+      :unknown_field(place, name) => "a rule of {place} names {name}, which isn't one of its fields"
+      :empty_rule(place) => "a rule of {place} has an empty list of fields"
       :bad_limits(place) => "the limits of {place} allow no value, or aren't finite"
       :alias_cycle(names) => "these aliases only name each other: {names.join(", ")}"
       :name_clash(name) => "two schemas would be named {name}: rename a type, or use a separator"
       :bad_default(place, why) => "the default of {place} doesn't fit: {why}"
+      :bad_rule_value(place, why) => "a rule tests {place} for a value that it can't have: {why}"
     }
   }
 }
@@ -45,6 +51,18 @@ fn check_types(types: Map<Text, Body>) {
 
 fn check_object(name: Str, described: Object, types: Map<Text, Body>) {
   for _, member in described.fields { check_shape("{name}.{member.name}", member.shape, types) }
+  for rule in described.rules {
+    field_names = rule.field_names()
+    if field_names.is_empty() or rule is :needs(_, []) | :needs_when(_, _, []) {
+      fail Mistake.empty_rule(name)
+    }
+
+    var seen = Set<Text>()
+    for field_name in field_names {
+      if not described.fields.has(field_name) { fail Mistake.unknown_field(name, field_name) }
+      if not seen.add(field_name) { fail Mistake.repeated_field(name, field_name) }
+    }
+  }
 }
 
 fn check_shape(place: Str, shape: Shape, types: Map<Text, Body>) {
@@ -77,7 +95,8 @@ fn is_reversed<T: Ordered>(bounds: Bounds<T>) -> Bool {
   bounds.min is some(low) and bounds.max is some(high) and low > high
 }
 
-// A default stands in for what a client would have sent, so it has to pass as a creation.
+// A default stands in for what a client would have sent, so it has to pass as a creation. A
+// rule's value has to fit its field too, or a misspelling would turn the rule off.
 fn Master.check_values(self) {
   var definitions = Map<Text, Definition>()
   for type_name, _ in @types {
@@ -92,6 +111,14 @@ fn Master.check_values(self) {
       form = member.shape.form(:creation, variant => @name_of(variant))
       check_value(value, form, definitions) catch why {
         fail Mistake.bad_default("{type_name}.{member.name}", why)
+      }
+    }
+
+    for rule in described.rules {
+      :needs_when(name, value, _) = rule else continue
+      form = described.field(name).shape.form(:creation, variant => @name_of(variant))
+      check_value(value.tree(), form, definitions) catch why {
+        fail Mistake.bad_rule_value("{type_name}.{name}", why)
       }
     }
   }

@@ -55,7 +55,61 @@ fn write_object(described: ObjectForm, prefix: Str) -> json.Tree {
 
   // This is what refuses a field that the view leaves out, without naming it.
   written.add("additionalProperties", :bool(false))
+  written.add_conflicts(described.conflicts)
   written.finish()
+}
+
+// Uses dependentRequired where it can, since that's the form that people and tools know best.
+fn Members.add_conflicts(edit self, conflicts: [Conflict]) {
+  var needed = Map<Text, Set<Text>>(), others = List<json.Tree>()
+  for conflict in conflicts {
+    match conflict.conditions {
+      [Condition { name: user, test: :present }, Condition { name, test: :omitted }]
+          | [Condition { name, test: :omitted }, Condition { name: user, test: :present }] => {
+        needed.get_or_insert(user, Set()).add(name)
+      }
+      else => others.push(write_conflict(conflict))
+    }
+  }
+
+  if not needed.is_empty() {
+    var dependents = Members()
+    for user, names in needed { dependents.add(user, write_texts(names.keys())) }
+    @add("dependentRequired", dependents.finish())
+  }
+
+  if not others.is_empty() { @add("allOf", :list(others)) }
+}
+
+// Returns a schema for the objects that the conflict doesn't apply to.
+fn write_conflict(conflict: Conflict) -> json.Tree {
+  conditions = conflict.conditions
+  if not conditions.is_empty() and conditions.all(condition => condition.test == :omitted) {
+    options = conditions.map(condition => one_member("required", write_texts([condition.name])))
+    return one_member("anyOf", :list(options))
+  }
+
+  var required = List<Text>(), properties = List<(Str, json.Tree)>()
+  for Condition { name, test } in conditions {
+    if not test.passes(none) { required.push(name) }
+    if write_test(test) is some(schema) { properties.push((name, schema)) }
+  }
+
+  var written = Members()
+  if not required.is_empty() { written.add("required", write_texts(required)) }
+  if not properties.is_empty() { written.add("properties", json.from_members(properties)) }
+  one_member("not", written.finish())
+}
+
+// Returns a schema for the values that pass the test, or none if they all do.
+fn write_test(test: Test) -> json.Tree? {
+  match test {
+    :present => none
+    :omitted => :bool(false)
+    :set => one_member("not", write_type("null"))
+    :removed => write_type("null")
+    :equal(value) | :equal_or_omitted(value) => one_member("const", value.tree())
+  }
 }
 
 fn write_scalar(scalar: Scalar) -> json.Tree {

@@ -1,0 +1,87 @@
+// Carries a master's rules over to a view, as far as they can be seen there.
+part of schemaviews
+
+// Conditions that an object of a view mustn't meet all at once.
+pub data Conflict { conditions: List<Condition> }
+
+pub data Condition { name: Text, test: Test }
+
+pub type Test =
+  | present
+  | omitted
+  | set      // In an update, present and not null.
+  | removed  // In an update, null.
+  | equal(Value)
+  | equal_or_omitted(Value)  // At creation, where the value is also the default.
+
+// Tells a client the ways out of a conflict, as in "must have email or have phone".
+fn Conflict.advice(self) -> Text {
+  if @conditions.is_empty() { return "has a type whose rules contradict each other" }
+
+  options = @conditions.map(Condition { name, test } => match test {
+    :present | :set => "go without {name}"
+    :omitted => "have {name}"
+    :removed => "keep {name}"
+    :equal(value) | :equal_or_omitted(value) => "change {name} from {value.tree().json()}"
+  })
+
+  "must {options.join(" or ")}"
+}
+
+fn Conflict.applies_to(self, body: json.Tree) -> Bool {
+  @conditions.all(condition => condition.test.passes(body.get(condition.name)))
+}
+
+fn Test.passes(self, member: read json.Tree?) -> Bool {
+  value = member else return self is :omitted | :equal_or_omitted(_)
+  match self {
+    :present => true
+    :omitted => false
+    :set => value is not :null
+    :removed => value is :null
+    :equal(expected) | :equal_or_omitted(expected) => expected.matches(value)
+  }
+}
+
+// What a view can tell about a fact of the full record.
+type Evidence = unseen | impossible | certain | shown_by(Test)
+
+// A test that passes means that the fact is true. So does the reverse, except in an update, where
+// a field that's left out keeps whatever is stored.
+fn Field.evidence(self, state: State, view: View) -> Evidence {
+  if not view.shows(self) { return :unseen }
+
+  match state {
+    :present if @is_in_every_record() => :certain
+    :absent if @is_in_every_record() => :impossible
+    :present => :shown_by(if view == :update { :set } else { :present })
+    :absent => :shown_by(if view == :update { :removed } else { :omitted })
+    :equal(value) => {
+      is_default = view == :creation and @default is some(default) and value.matches(default)
+      :shown_by(if is_default { :equal_or_omitted(value) } else { :equal(value) })
+    }
+  }
+}
+
+// Returns the conflict that shows a breach, or none if the breach can't be seen or can't happen.
+fn Object.conflict_for(self, breach: [Fact], view: View) -> Conflict? {
+  var conditions = List<Condition>()
+  for fact in breach {
+    match @field(fact.name).evidence(fact.state, view) {
+      :unseen | :impossible => return none
+      :certain => {}
+      :shown_by(test) => conditions.push(Condition { name: fact.name, test })
+    }
+  }
+
+  Conflict { conditions }
+}
+
+fn Object.conflicts_for(self, rule: Rule, view: View) -> List<Conflict> {
+  rule.breaches().filter_map(breach => @conflict_for(breach, view))
+}
+
+// Rules may overlap, so a conflict that several of them give is only listed once.
+fn Object.conflicts(self, view: View) -> List<Conflict> {
+  Set.of(@rules.flat_map(rule => @conflicts_for(rule, view))).keys()
+}

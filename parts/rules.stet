@@ -1,0 +1,90 @@
+// Rules about the fields of one object, and what each of them forbids.
+part of schemaviews
+
+// Every rule is about the full record, with its defaults and server-assigned fields in place.
+pub type Rule =
+  | required(Text)
+  | needs(Text, List<Text>)              // If this field is present, so are those.
+  | needs_when(Text, Value, List<Text>)  // If this field has this value, those are present.
+  | together(List<Text>)                 // All of these are present, or none is.
+  | at_least_one(List<Text>)
+  | at_most_one(List<Text>)
+  | exactly_one(List<Text>)
+
+pub type Value = text(Text) | integer(Int) | boolean(Bool)
+
+Rule is Shown {
+  fn text(self) -> Text {
+    match self {
+      :required(name) => "{name} is required"
+      :needs(name, others) => "{name} needs {others.join(", ")}"
+      :needs_when(name, value, others) => "{name} = {value.tree().json()} needs {others.join(", ")}"
+      :together(names) => "all or none of {names.join(", ")}"
+      :at_least_one(names) => "at least one of {names.join(", ")}"
+      :at_most_one(names) => "at most one of {names.join(", ")}"
+      :exactly_one(names) => "exactly one of {names.join(", ")}"
+    }
+  }
+}
+
+fn Value.tree(self) -> json.Tree {
+  match self {
+    :text(content) => :text(content)
+    :integer(amount) => json.from_int(amount)
+    :boolean(flag) => :bool(flag)
+  }
+}
+
+// As in JSON Schema, 1.0 matches 1.
+fn Value.matches(self, tree: json.Tree) -> Bool {
+  match self {
+    :text(content) => tree is :text(other) and other == content
+    :integer(amount) => tree is :number(other) and other.compare(json.Number.from_int(amount)) == 0
+    :boolean(flag) => tree is :bool(other) and other == flag
+  }
+}
+
+fn Rule.field_names(self) -> List<Text> {
+  match self {
+    :required(name) => [name]
+    :needs(name, others) | :needs_when(name, _, others) => [name] + others
+    :together(names) | :at_least_one(names) | :at_most_one(names) | :exactly_one(names) => names
+  }
+}
+
+// Something that may be true of one field of a full record.
+data Fact { name: Text, state: State }
+
+type State = present | absent | equal(Value)
+
+// Returns the ways to break this rule. Each is a list of facts that mustn't all be true. They're
+// as small as they can be, so that a view that lacks one field still keeps those about the others.
+fn Rule.breaches(self) -> List<List<Fact>> {
+  match self {
+    :required(name) => [all_absent([name])]
+    :needs(name, others) => each_with(Fact { name, state: :present }, others, :absent)
+    :needs_when(name, value, others) =>
+      each_with(Fact { name, state: :equal(value) }, others, :absent)
+    :together(names) => pairs(names, :present, :absent) + pairs(names, :absent, :present)
+    :at_least_one(names) => [all_absent(names)]
+    :at_most_one(names) => pairs(names, :present, :present)
+    :exactly_one(names) => [all_absent(names)] + pairs(names, :present, :present)
+  }
+}
+
+fn all_absent(names: [Text]) -> List<Fact> { names.map(name => Fact { name, state: :absent }) }
+
+// Pairs `first` with the fact that a field is in `state`, for each of these fields.
+fn each_with(first: Fact, names: [Text], state: State) -> List<List<Fact>> {
+  names.map(name => [first, Fact { name, state }])
+}
+
+// Pairs each field in the `earlier` state with each one after it in the `later` state.
+fn pairs(names: [Text], earlier: State, later: State) -> List<List<Fact>> {
+  var found = List<List<Fact>>()
+  for at, name in names {
+    found.append(each_with(Fact { name, state: earlier }, names[at + 1..], later))
+  }
+
+  found
+}

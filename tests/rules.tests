@@ -1,0 +1,86 @@
+import schemaviews { Field, Master, Rule, Schema, View, choice, field, integer, object, text }
+import ./helpers { verdict }
+
+fn fields() -> List<Field> {
+  [
+    field("a", integer()),
+    field("b", integer()),
+    field("c", integer()),
+    field("id", integer()).server_assigned(),
+    field("secret", integer()).write_only(),
+    field("kind", choice(["card", "cash"])).defaults_to(:text("card")),
+  ]
+}
+
+fn with_rule(rule: Rule, view: View) -> Schema {
+  Master.new([object("It", fields(), [rule])]).derive("It", view)
+}
+
+fn written(schema: Schema, keyword: Str) -> Text {
+  schema.json_definitions("").at(schema.root).get(keyword)?.json() else "nothing"
+}
+
+test "a rule about fields that a view shows is carried over whole" {
+  schema = with_rule(:exactly_one(["a", "b"]), each(View.creation, View.response))
+  expect verdict(schema, `{"kind": "cash", "a": 1}`) == "ok"
+  expect verdict(schema, `{"kind": "cash"}`) == "the value must have a or have b"
+  expect verdict(schema, `{"kind": "cash", "a": 1, "b": 2}`)
+    == "the value must go without a or go without b"
+  expect written(schema, "allOf")
+    == `[{"anyOf":[{"required":["a"]},{"required":["b"]}]},{"not":{"required":["a","b"]}}]`
+}
+
+test "a rule never makes a client send a server-assigned field, or something in its place" {
+  rule = each(Rule.needs("a", ["id"]), Rule.together(["a", "id"]), Rule.at_least_one(["b", "id"]))
+  expect verdict(with_rule(rule, each(View.creation, View.update)), `{"a": 1}`) == "ok"
+}
+
+test "what a rule says about the other fields still holds" {
+  creation = with_rule(:together(["a", "id", "b"]), :creation)
+  expect written(creation, "dependentRequired") == `{"a":["b"],"b":["a"]}`
+
+  response = with_rule(:exactly_one(["a", "b", "secret"]), :response)
+  expect written(response, "allOf") == `[{"not":{"required":["a","b"]}}]`
+}
+
+test "a default counts as if it had been sent" {
+  schema = with_rule(:needs_when("kind", :text("card"), ["a"]), :creation)
+  expect verdict(schema, each("\{}", `{"kind": "card"}`))
+    == `the value must change kind from "card" or have a`
+  expect verdict(schema, each(`{"a": 1}`, `{"kind": "cash"}`)) == "ok"
+  expect written(schema, "allOf") == `[{"not":{"properties":{"kind":{"const":"card"},"a":false}}}]`
+  expect verdict(with_rule(:needs("a", ["kind"]), :creation), `{"a": 1}`) == "ok"
+  expect verdict(with_rule(:needs("kind", ["a"]), :creation), "\{}") == "the value must have a"
+}
+
+test "an update is only refused if it breaks a rule whatever is stored" {
+  schema = with_rule(:exactly_one(["a", "b"]), :update)
+  expect verdict(schema, each("\{}", `{"a": 1}`, `{"a": null}`, `{"a": 1, "b": null}`)) == "ok"
+  expect verdict(schema, `{"a": 1, "b": 2}`) == "the value must go without a or go without b"
+  expect verdict(schema, `{"a": null, "b": null}`) == "the value must keep a or keep b"
+}
+
+test "a rule's number matches however it's spelled" {
+  schema = with_rule(:needs_when("a", :integer(10), ["b"]), :creation)
+  expect verdict(schema, `{"a": 1e1}`) == "the value must change a from 10 or have b"
+}
+
+test "a rule has to name fields of its type, once each, and values that they can have" {
+  expect with_rule(:needs("a", ["z"]), :creation) fails :unknown_field("It", "z")
+  expect with_rule(:needs("a", ["a"]), :creation) fails :repeated_field("It", "a")
+  expect with_rule(each(Rule.at_least_one([]), Rule.needs("a", [])), :creation) fails :empty_rule(
+    "It"
+  )
+  expect with_rule(:needs_when("kind", :text("crad"), ["a"]), :creation) fails :bad_rule_value(
+    "It.kind",
+    _,
+  )
+}
+
+test "rules that no record can keep refuse every body" {
+  both = [field("a", text()).required(), field("b", text()).required()]
+  schema = Master.new([object("It", both, [:at_most_one(["a", "b"])])]).derive("It", :creation)
+  expect verdict(schema, `{"a": "", "b": ""}`)
+    == "the value has a type whose rules contradict each other"
+  expect written(schema, "allOf") == `[{"not":{}}]`
+}
