@@ -6,7 +6,7 @@ import graph
 import json
 
 part parts/describing, parts/rules, parts/mistakes
-part parts/forms, parts/carrying, parts/sharing
+part parts/forms, parts/carrying, parts/deferring, parts/sharing
 part parts/writing, parts/checking
 
 // A description that has been checked. Every name in it refers to something.
@@ -50,6 +50,8 @@ fn NamedType.body(self) -> Body fails Mistake {
 pub type Schema {
   pub readonly root: Text,                          // The name of the resource's own definition.
   pub readonly definitions: Map<Text, Definition>,  // Just those that the root leads to.
+  pub readonly kept: List<Kept>,
+  pub readonly deferred: List<Deferred>,  // Check these on the full record.
 }
 
 // Derives a view of the type named `resource`.
@@ -62,7 +64,8 @@ pub fn Master.derive(self, resource: Str, view: View) -> Schema fails UnknownRes
     definitions[@name_of(variant)] = @define(variant)
   }
 
-  Schema { root: @name_of(start), definitions }
+  (kept, deferred) = @sort_rules(resource, view)
+  Schema { root: @name_of(start), definitions, kept, deferred }
 }
 
 pub data UnknownResource { name: Text }

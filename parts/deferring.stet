@@ -1,0 +1,128 @@
+// Sorts a master's rules into those that a view keeps, and those that wait for the full record.
+part of schemaviews
+
+pub data Kept { type_name: Text, rule: Rule }
+
+pub data Deferred { type_name: Text, rule: Rule, reason: Reason }
+
+pub type Reason =
+  | hidden_field(Text)  // The rule names this field, which the view leaves out.
+  | hidden_parent       // The type can be somewhere inside a field that the view leaves out.
+  | stored_value        // An update may leave some of the rule's fields as they are.
+  | new_object          // An update may make this object, and not just change it.
+
+Deferred is Shown {
+  fn text(self) -> Text {
+    why = match @reason {
+      :hidden_field(name) => "this view leaves out {name}"
+      :hidden_parent => "it can be inside a field that this view leaves out"
+      :stored_value => "it depends on what's stored"
+      :new_object => "the update may make this object"
+    }
+
+    "{@type_name}: {@rule} ({why})"
+  }
+}
+
+// One type can be in several situations in the same view.
+type Situation =
+  | shown(View)
+  | maybe_new  // In an update, where there may be nothing stored to merge with.
+  | hidden
+
+data Occurrence { type_name: Text, situation: Situation }
+
+// A rule is only kept if it's kept wherever its type occurs.
+fn Master.sort_rules(self, resource: Str, view: View) -> (List<Kept>, List<Deferred>) {
+  var kept = List<Kept>(), deferred = List<Deferred>()
+  for type_name, situations in @situations(resource, view) {
+    :object(described) = @body(type_name) else continue
+    for rule in described.all_rules() {
+      match situations.filter_map(situation => described.deferral(rule, situation)).first() {
+        some(reason) => deferred.push(Deferred { type_name, rule, reason })
+        none => kept.push(Kept { type_name, rule })
+      }
+    }
+  }
+
+  (kept, deferred)
+}
+
+// Marking a field as required is a rule like any other.
+fn Object.all_rules(self) -> List<Rule> {
+  marks = @fields.filter_map((name, member) => if member.is_required {
+    Rule.required(name)
+  } else {
+    none
+  })
+
+  marks + @rules
+}
+
+// Returns why a rule has to wait for the full record, or none if it doesn't.
+fn Object.deferral(self, rule: Rule, situation: Situation) -> Reason? {
+  view = situation.view() else return :hidden_parent
+  if rule.field_names().first_where(name => not view.shows(@field(name))) is some(name) {
+    return :hidden_field(name)
+  }
+
+  if view == :update and not @conflicts_for(rule, view).is_empty() { return :stored_value }
+  if situation == :maybe_new and rule is :required(name) and @field(name).default is none {
+    return :new_object
+  }
+
+  none
+}
+
+// Returns each type that the resource can contain, with the situations that it can be in.
+fn Master.situations(self, resource: Str, view: View) -> Map<Text, List<Situation>> {
+  start = Occurrence { type_name: resource, situation: :shown(view) }
+  var found = Map<Text, List<Situation>>()
+  for each in graph.reachable(
+    [start],
+    outer => @body(outer.type_name).occurrences(outer.situation),
+  ) {
+    found.get_or_insert(each.type_name, []).push(each.situation)
+  }
+
+  found
+}
+
+fn Body.occurrences(self, situation: Situation) -> List<Occurrence> {
+  match self {
+    :alias(shape) => if shape.occurrence(situation) is some(inner) { [inner] } else { [] }
+    :object(described) => described.fields.filter_map((_, member) => {
+      member.shape.occurrence(situation.inside_field(member))
+    })
+  }
+}
+
+fn Shape.occurrence(self, situation: Situation) -> Occurrence? {
+  match self {
+    :scalar(_) => none
+    :list(item, _) => item.occurrence(situation.inside_list())
+    :map(value) => value.occurrence(situation.inside_optional())
+    :named(type_name) => Occurrence { type_name, situation }
+  }
+}
+
+fn Situation.view(self) -> View? {
+  match self {
+    :shown(view) => view
+    :maybe_new => :update
+    :hidden => none
+  }
+}
+
+fn Situation.inside_field(self, member: Field) -> Situation {
+  if not (@view() is some(view) and view.shows(member)) { return :hidden }
+  if member.is_in_every_record() { self } else { @inside_optional() }
+}
+
+fn Situation.inside_optional(self) -> Situation {
+  if self == :shown(:update) { :maybe_new } else { self }
+}
+
+fn Situation.inside_list(self) -> Situation {
+  if @view() is some(view) { :shown(view.inside_list()) } else { :hidden }
+}

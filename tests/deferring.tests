@@ -1,0 +1,76 @@
+import json
+import schemaviews { Master, Schema, field, list, map, named, object, text }
+
+fn kept(schema: Schema) -> List<Text> { schema.kept.map(each => "{each.type_name}: {each.rule}") }
+
+fn deferred(schema: Schema) -> List<Text> { schema.deferred.map(each => "{each}") }
+
+fn accounts() -> Master {
+  fields = [
+    field("id", text()).server_assigned().required(),
+    field("name", text()).required(),
+    field("email", text()),
+    field("phone", text()),
+    field("password", text()).write_only(),
+  ]
+
+  Master.new([
+    object("Account", fields, [:at_least_one(["email", "phone"]), :needs("password", ["email"])]),
+    object("Unrelated", [field("id", text()).server_assigned().required()]),
+  ])
+}
+
+test "a creation defers what depends on the server" {
+  schema = accounts().derive("Account", :creation)
+  expect deferred(schema) == ["Account: id is required (this view leaves out id)"]
+  expect kept(schema) == [
+    "Account: name is required",
+    "Account: at least one of email, phone",
+    "Account: password needs email",
+  ]
+}
+
+test "an update also defers what depends on the stored record" {
+  schema = accounts().derive("Account", :update)
+  expect kept(schema) == ["Account: name is required"]
+  expect deferred(schema) == [
+    "Account: id is required (this view leaves out id)",
+    "Account: at least one of email, phone (it depends on what's stored)",
+    "Account: password needs email (it depends on what's stored)",
+  ]
+}
+
+test "a response defers what depends on a write-only field, and the full record defers nothing" {
+  expect deferred(accounts().derive("Account", :response))
+    == ["Account: password needs email (this view leaves out password)"]
+
+  record = accounts().derive("Account", :record)
+  expect record.deferred.is_empty() and record.kept.size == 4
+}
+
+fn places() -> Master {
+  Master.new([
+    object("Address", [field("city", text()).required()]),
+    object("Required", [field("address", named("Address")).required()]),
+    object("Optional", [field("inner", named("Required"))]),
+    object("Listed", [field("addresses", list(named("Address")))]),
+    object("Keyed", [field("addresses", map(named("Address"))).defaults_to(json.from_members([]))]),
+    object("Both", [
+      field("given", named("Address")),
+      field("found", named("Address")).server_assigned(),
+    ]),
+  ])
+}
+
+test "an update defers a required field only where it may make the object" {
+  expect deferred(places().derive(each("Required", "Listed"), :update)).is_empty()
+  expect deferred(places().derive(each("Optional", "Keyed"), :update))
+    .has("Address: city is required (the update may make this object)")
+}
+
+test "a rule is deferred if its type is hidden anywhere, even though it's checked where it's shown" {
+  schema = places().derive("Both", :creation)
+  expect schema.kept.is_empty() and schema.definitions.has("Address")
+  expect deferred(schema)
+    == ["Address: city is required (it can be inside a field that this view leaves out)"]
+}
