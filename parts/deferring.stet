@@ -62,12 +62,15 @@ fn Object.all_rules(self) -> List<Rule> {
 // Returns why a rule has to wait for the full record, or none if it doesn't.
 fn Object.deferral(self, rule: Rule, situation: Situation) -> Reason? {
   view = situation.view() else return :hidden_parent
-  if rule.field_names().first_where(name => not view.shows(@field(name))) is some(name) {
+  names = rule.field_names()
+  if names.first_where(name => not view.shows(@field(name))) is some(name) {
     return :hidden_field(name)
   }
 
   if view == :update and not @conflicts_for(rule, view).is_empty() { return :stored_value }
-  if situation == :maybe_new and rule is :required(name) and @field(name).default is none {
+
+  // An update's schema takes required fields for granted, but a new object could lack them.
+  if situation == :maybe_new and names.any(name => @field(name).must_be_given()) {
     return :new_object
   }
 

@@ -43,6 +43,8 @@ pub fn Field.defaults_to(take self, take value: json.Tree) -> Field {
 
 fn Field.is_in_every_record(self) -> Bool { @is_required or @default is not none }
 
+fn Field.must_be_given(self) -> Bool { @is_required and @default is none }
+
 // Shapes
 
 pub type Shape = scalar(Scalar) | list(Shape, Bounds<Size>) | map(Shape) | named(Text)

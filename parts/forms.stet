@@ -63,7 +63,7 @@ fn Field.property(self, name: Str, view: View, name_of: fn(Variant) -> Text) -> 
     name,
     form: if view == :update and not @is_in_every_record() { :removable(form) } else { form },
     is_required: match view {
-      :creation => @is_required and @default is none
+      :creation => @must_be_given()
       :update => false
       :response | :record => @is_in_every_record()
     },

@@ -74,3 +74,10 @@ test "a rule is deferred if its type is hidden anywhere, even though it's checke
   expect deferred(schema)
     == ["Address: city is required (it can be inside a field that this view leaves out)"]
 }
+
+test "a rule that follows from a required field is deferred where that is" {
+  fields = [field("city", text()).required(), field("street", text()), field("next", named("Stop"))]
+  schema =
+    Master.new([object("Stop", fields, [:needs("street", ["city"])])]).derive("Stop", :update)
+  expect deferred(schema).has("Stop: street needs city (the update may make this object)")
+}

@@ -1,0 +1,131 @@
+// Tries the rules that must always hold on random masters.
+import json { Tree }
+import random
+import schemaviews { Schema, Shape, View, named }
+import ./worlds { World, type_names }
+
+fn passes(schema: Schema, body: Tree) -> Bool {
+  schema.check(body) catch _ { return false }
+  true
+}
+
+test "a view takes each valid record's body, and only lets deferred rules be broken" (seed: u32) {
+  var rng = random.new(seed)
+  world = World.new(edit rng)
+  master = world.master()
+  for view in View.all {
+    schema = master.derive("A", view)
+    var stored = Tree.null
+    for _ in 0..20 {
+      record = world.value(named("A"), stored, 3, edit rng)
+      broken = world.broken_rules(named("A"), record)
+      if view != :update or stored is not :null {
+        body = world.body(named("A"), record, view, stored, edit rng)
+        if passes(schema, body) {
+          for (type_name, rule) in broken {
+            expect schema.deferred.any(each => each.type_name == type_name and each.rule == rule)
+          }
+        } else {
+          expect not broken.is_empty()
+        }
+      }
+
+      if view == :update and broken.is_empty() { stored = record }
+    }
+  }
+}
+
+test "no schema's text names a field that its view leaves out" (seed: u32) {
+  var rng = random.new(seed)
+  world = World.new(edit rng)
+  master = world.master()
+  response = master.derive("A", :response).json_schema().json()
+  requests = [View.creation, View.update].map(view => master.derive("A", view).json_schema().json())
+  for _, each in world.types {
+    for member in each.fields {
+      if member.is_write_only { expect not response.contains(member.name) }
+      if member.is_server_assigned { expect not requests.any(text => text.contains(member.name)) }
+    }
+  }
+}
+
+fn leads_to(shape: Shape, type_name: Str) -> Bool {
+  match shape {
+    :scalar(_) => false
+    :list(inner, _) | :map(inner) => leads_to(inner, type_name)
+    :named(name) => name == type_name
+  }
+}
+
+test "each rule of each type that the resource can contain is reported once" (seed: u32) {
+  var rng = random.new(seed)
+  world = World.new(edit rng)
+  var contained: List<Text> = ["A"]
+  for _ in type_names {
+    for outer in copy contained {
+      for inner in type_names {
+        if world.types[outer].fields.any(member => leads_to(member.shape, inner)) {
+          contained.push_unique(inner)
+        }
+      }
+    }
+  }
+
+  var expected = List<Text>()
+  for name in contained {
+    for member in world.types[name].fields {
+      if member.is_required { expected.push("{name}: {member.name} is required") }
+    }
+
+    for rule in world.types[name].rules { expected.push("{name}: {rule}") }
+  }
+
+  for view in View.all {
+    schema = world.master().derive("A", view)
+    kept = schema.kept.map(each => "{each.type_name}: {each.rule}")
+    deferred = schema.deferred.map(each => "{each.type_name}: {each.rule}")
+    expect (kept + deferred).sorted() == expected.sorted()
+  }
+}
+
+// Replaces each reference by what it refers to, so that the definitions' names don't matter.
+fn unfold(schema: Tree, definitions: Tree, depth: Int) -> Tree {
+  if schema.get("$ref")?.as_text() is some(name) {
+    target = definitions.get(name) else panic("{name} isn't defined")
+    return if depth == 0 { :null } else { unfold(target, definitions, depth - 1) }
+  }
+
+  match schema {
+    :list(items) => :list(items.map(item => unfold(item, definitions, depth)))
+    :object(members) => {
+      var made = json.from_members([])
+      for at, name in members.names {
+        _ = made.put(name, unfold(members.values[at], definitions, depth))
+      }
+
+      made
+    }
+    else => schema
+  }
+}
+
+test "two views share a type exactly when it's the same at every depth" (seed: u32) {
+  var rng = random.new(seed)
+  master = World.new(edit rng).master()
+  schemas = View.all.map(view => master.derive("A", view))
+
+  // The shortest path to a difference passes through each type at most once.
+  unfolded = schemas.map(schema => {
+    definitions = schema.json_definitions("")
+    unfold(definitions.get(schema.root) else panic("no root"), definitions, type_names.size)
+  })
+
+  for i, left in schemas {
+    for j, right in schemas {
+      expect (left.root == right.root) == (unfolded[i] == unfolded[j])
+      for name, definition in left.definitions {
+        if right.definitions.get(name) is some(other) { expect other == definition }
+      }
+    }
+  }
+}

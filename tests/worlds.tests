@@ -1,0 +1,195 @@
+// Makes small random masters, and records and bodies for them. It uses the package only to
+// describe them, and works out everything else from the meaning of the marks and rules.
+import json { Tree }
+import random { Rng }
+import schemaviews { Field, Master, Rule, Shape, View, field, integer, list, map, named, object }
+
+pub data WorldType { fields: List<Field>, rules: List<Rule> }
+
+pub data World { types: Map<Text, WorldType> }
+
+pub const type_names: List<Text> = ["A", "B", "C"]
+
+pub fn World.new(edit rng: Rng) -> World {
+  var types = Map<Text, WorldType>()
+  for type_name in type_names {
+    var fields = List<Field>(), rules = List<Rule>()
+
+    // Some types have no marks at all, so that views often have something to share.
+    mark_chance = if rng.chance(0.4) { 0.0 } else { 0.25 }
+    for n in 0..rng.below(5) {
+      fields.push(random_field("{type_name}{n}", mark_chance, edit rng))
+    }
+
+    if fields.size >= 2 {
+      for _ in 0..rng.below(3) { rules.push(random_rule(fields, edit rng)) }
+    }
+
+    types[type_name] = WorldType { fields, rules }
+  }
+
+  World { types }
+}
+
+fn random_field(name: Str, mark_chance: F64, edit rng: Rng) -> Field {
+  inner = named(type_names[rng.below(type_names.size)])
+  shapes = [integer(0, 1), integer(0, 1), integer(0, 1), inner, inner, list(inner), map(inner)]
+  var made = field(name, shapes[rng.below(shapes.size)])
+  if rng.chance(mark_chance) { made = made.server_assigned() }
+  if rng.chance(mark_chance) { made = made.write_only() }
+  if rng.chance(0.25) { made = made.required() }
+  if made.shape is :scalar(_) and rng.chance(mark_chance) {
+    made = made.defaults_to(json.from_int(rng.below(2)))
+  }
+
+  made
+}
+
+fn random_rule(fields: [Field], edit rng: Rng) -> Rule {
+  chosen = rng.sample(fields, min(2 + rng.below(2), fields.size))
+  names = chosen.map(each => each.name)
+  match rng.below(8) {
+    0 | 1 if chosen[0].shape is :scalar(_) =>
+      :needs_when(names[0], :integer(rng.below(2)), copy names[1..])
+    0..=2 => :needs(names[0], copy names[1..])
+    3 => :together(names)
+    4 => :at_least_one(names)
+    5 => :at_most_one(names)
+    6 => :exactly_one(names)
+    else => :required(names[0])
+  }
+}
+
+pub fn World.master(self) -> Master {
+  Master.new(@types.map((name, each) => object(name, each.fields, each.rules)))
+}
+
+// Returns a value of this shape, with its defaults in place, which may well break rules. About half
+// of its parts are copied from `like`.
+pub fn World.value(self, shape: Shape, like: Tree, depth: Int, edit rng: Rng) -> Tree {
+  if like is not :null and rng.chance(0.3) { return like }
+
+  count = if depth > 0 { rng.below(3) } else { 0 }
+  var made = json.from_members([])
+  match shape {
+    :scalar(_) => return json.from_int(rng.below(2))
+    :list(item, _) =>
+      return :list(List.filled_by(count, _ => @value(item, :null, depth - 1, edit rng)))
+    :map(inner) => for n in 0..count {
+      _ = made.put("k{n}", @value(inner, like.get("k{n}") else :null, depth - 1, edit rng))
+    }
+    :named(name) => for member in @types[name].fields {
+      if depth <= 0 and member.shape is :named(_) { continue }
+      if member.default is not none or rng.chance(if member.is_required { 0.9 } else { 0.5 }) {
+        _ = made.put(
+          member.name,
+          @value(member.shape, like.get(member.name) else :null, depth - 1, edit rng),
+        )
+      }
+    }
+  }
+
+  made
+}
+
+// Returns each rule that's broken anywhere in a full record, with the name of its type.
+pub fn World.broken_rules(self, shape: Shape, value: Tree) -> List<(Text, Rule)> {
+  var broken = List<(Text, Rule)>()
+  match (shape, value) {
+    (:list(item, _), :list(items)) => broken = items.flat_map(each => @broken_rules(item, each))
+    (:map(inner), :object(members)) =>
+      broken = members.values.flat_map(each => @broken_rules(inner, each))
+    (:named(name), _) => {
+      for member in @types[name].fields {
+        if value.get(member.name) is some(inner) {
+          broken.append(@broken_rules(member.shape, inner))
+        } else if member.is_required {
+          broken.push((name, :required(member.name)))
+        }
+      }
+
+      for rule in @types[name].rules {
+        if not holds(rule, value) { broken.push((name, rule)) }
+      }
+    }
+    else => {}
+  }
+
+  broken
+}
+
+fn holds(rule: Rule, record: Tree) -> Bool {
+  match rule {
+    :required(name) => count_present([name], record) == 1
+    :needs(name, others) => record.get(name) is none or count_present(others, record) == others.size
+    :needs_when(name, value, others) => {
+      applies = value is :integer(n) and record.get(name)?.as_int() == n
+      not applies or count_present(others, record) == others.size
+    }
+    :together(names) => [0, names.size].has(count_present(names, record))
+    :at_least_one(names) => count_present(names, record) >= 1
+    :at_most_one(names) => count_present(names, record) <= 1
+    :exactly_one(names) => count_present(names, record) == 1
+  }
+}
+
+fn count_present(names: [Text], record: Tree) -> Int {
+  names.count(name => record.get(name) is not none)
+}
+
+// Returns a body that goes with the full record `value` in a view. For an update, `stored` is what
+// was there before, or null. The server is taken to set its own fields to whatever `value` has.
+pub fn World.body(
+  self,
+  shape: Shape,
+  value: Tree,
+  view: View,
+  stored: Tree,
+  edit rng: Rng,
+) -> Tree {
+  var made = json.from_members([])
+  match (shape, value) {
+    (:list(item, _), :list(items)) => {
+      item_view = if view == :update { View.creation } else { view }
+      return :list(items.map(each => @body(item, each, item_view, :null, edit rng)))
+    }
+    (:map(inner), _) => for key in ["k0", "k1"] {
+      @add_member(edit made, field(key, inner), value, view, stored, edit rng)
+    }
+    (:named(name), _) => for member in @types[name].fields {
+      if member.is_server_assigned and view is :creation | :update { continue }
+      if member.is_write_only and view == :response { continue }
+      @add_member(edit made, member, value, view, stored, edit rng)
+    }
+    else => return value
+  }
+
+  made
+}
+
+fn World.add_member(
+  self,
+  edit body: Tree,
+  member: Field,
+  value: Tree,
+  view: View,
+  stored: Tree,
+  edit rng: Rng,
+) {
+  before = stored.get(member.name) else :null
+  after = value.get(member.name) else :null
+
+  // What the field will be if the body leaves it out.
+  implied = if stored is :null and view is :creation | :update {
+    member.default else :null
+  } else {
+    before
+  }
+
+  must_send = after != implied
+  if after is :null {
+    if must_send { _ = body.put(member.name, :null) }
+  } else if must_send or rng.chance(0.3) {
+    _ = body.put(member.name, @body(member.shape, after, view, before, edit rng))
+  }
+}
