@@ -28,3 +28,8 @@ pub fn verdict(schema: Schema, source: Str) -> Text {
   schema.check(value) catch problem { return "{problem}" }
   "ok"
 }
+
+pub fn passes(schema: Schema, body: json.Tree) -> Bool {
+  schema.check(body) catch _ { return false }
+  true
+}

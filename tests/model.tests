@@ -1,13 +1,9 @@
 // Tries the rules that must always hold on random masters.
 import json { Tree }
 import random
-import schemaviews { Schema, Shape, View, named }
+import schemaviews { Shape, View, named }
+import ./helpers { passes }
 import ./worlds { World, type_names }
-
-fn passes(schema: Schema, body: Tree) -> Bool {
-  schema.check(body) catch _ { return false }
-  true
-}
 
 test "a view takes each valid record's body, and only lets deferred rules be broken" (seed: u32) {
   var rng = random.new(seed)

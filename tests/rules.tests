@@ -1,4 +1,6 @@
-import schemaviews { Field, Master, Rule, Schema, View, choice, field, integer, object, text }
+import schemaviews {
+  Field, Master, Rule, Schema, View, boolean, choice, field, integer, object, text,
+}
 import ./helpers { verdict }
 
 fn fields() -> List<Field> {
@@ -63,6 +65,14 @@ test "an update is only refused if it breaks a rule whatever is stored" {
 test "a rule's number matches however it's spelled" {
   schema = with_rule(:needs_when("a", :integer(10), ["b"]), :creation)
   expect verdict(schema, `{"a": 1e1}`) == "the value must change a from 10 or have b"
+}
+
+test "a rule can depend on a Boolean" {
+  gift = [field("wrap", boolean()), field("card", text())]
+  master = Master.new([object("Gift", gift, [:needs_when("wrap", :boolean(true), ["card"])])])
+  expect verdict(master.derive("Gift", :creation), `{"wrap": false}`) == "ok"
+  expect verdict(master.derive("Gift", :creation), `{"wrap": true}`)
+    == "the value must change wrap from true or have card"
 }
 
 test "a rule has to name fields of its type, once each, and values that they can have" {
