@@ -83,8 +83,8 @@ fn Master.name_of(self, variant: Variant) -> Str {
 }
 
 fn Master.define(self, variant: Variant) -> Definition {
-  form = @body(variant.type_name).form(variant.view, inner => @name_of(inner))
-  Definition { type_name: variant.type_name, form }
+  content = @body(variant.type_name).content(variant.view, inner => @name_of(inner))
+  Definition { type_name: variant.type_name, content }
 }
 
 fn Object.field(self, name: Str) -> read Field {

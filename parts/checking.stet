@@ -16,6 +16,8 @@ pub fn Schema.check(self, value: json.Tree) fails Invalid {
 }
 
 fn check_value(value: json.Tree, form: Form, definitions: Map<Text, Definition>) fails Invalid {
+  // allow(may-not-terminate): each call goes into the value or the form, or follows an alias, and
+  // a master can't have a cycle of aliases.
   match form {
     :scalar(scalar) => check_scalar(value, scalar)
     :list(item_form, size) => {
@@ -31,10 +33,12 @@ fn check_value(value: json.Tree, form: Form, definitions: Map<Text, Definition>)
         check_value(members.values[index], value_form, definitions) catch e { fail e.inside(key) }
       }
     }
-    :object(described) => check_members(value, described, definitions)
     :reference(name) => {
       definition = definitions.get(name) else panic("a schema defines all that it refers to")
-      check_value(value, definition.form, definitions)
+      match definition.content {
+        :object(described) => check_members(value, described, definitions)
+        :alias(target) => check_value(value, target, definitions)
+      }
     }
     :removable(kept) => if value is not :null { check_value(value, kept, definitions) }
   }

@@ -26,13 +26,15 @@ fn View.inside_list(self) -> View {
 data Variant { type_name: Text, view: View }
 
 // A named type of a derived schema, and the master type that it comes from.
-pub data Definition { type_name: Text, form: Form }
+pub data Definition { type_name: Text, content: Content }
+
+// Only a definition can be an object, so looking at each of them covers every depth.
+pub type Content = object(ObjectForm) | alias(Form)
 
 pub type Form =
   | scalar(Scalar)
   | list(Form, Bounds<Size>)
   | map(Form)
-  | object(ObjectForm)
   | reference(Text)  // The name of a definition.
   | removable(Form)  // The form, or null to remove what's stored.
 
@@ -41,9 +43,9 @@ pub data ObjectForm { properties: List<Property>, conflicts: List<Conflict> }
 
 pub data Property { name: Text, form: Form, is_required: Bool, default: json.Tree? }
 
-fn Body.form(self, view: View, name_of: fn(Variant) -> Text) -> Form {
+fn Body.content(self, view: View, name_of: fn(Variant) -> Text) -> Content {
   match self {
-    :alias(shape) => shape.form(view, name_of)
+    :alias(shape) => :alias(shape.form(view, name_of))
     :object(described) => :object(described.form(view, name_of))
   }
 }

@@ -23,24 +23,24 @@ fn name_variants(types: Map<Text, Body>, separator: Str) -> Map<Variant, Text> {
   names
 }
 
-// Two views of a type differ if their own forms do, or if they refer to types that differ. The
+// Two views of a type differ if their own contents do, or if they refer to types that differ. The
 // search starts from the first kind and works outward, so a cycle is no difference by itself.
 fn find_differences(types: Map<Text, Body>) -> Set<Comparison> {
   var direct = List<Comparison>(), referrers = Map<Comparison, List<Comparison>>()
   for type_name, body in types {
-    forms = View.all.map(view => body.form(view, variant => variant.type_name))
+    contents = View.all.map(view => body.content(view, variant => variant.type_name))
     references = View.all.map(view => body.references(view))
     for i, left in View.all {
       for j, right in View.all {
         if i == j { continue }
 
         outer = Comparison { type_name, left, right }
-        if forms[i] != forms[j] {
+        if contents[i] != contents[j] {
           direct.push(outer)
           continue
         }
 
-        // Equal forms refer to the same types in the same order.
+        // Equal contents refer to the same types in the same order.
         for at, target in references[i] {
           inner = Comparison {
             type_name: target.type_name,

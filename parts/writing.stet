@@ -16,7 +16,13 @@ pub fn Schema.json_schema(self) -> json.Tree {
 // definitions can be merged.
 pub fn Schema.json_definitions(self, prefix: Str) -> json.Tree {
   var written = Members()
-  for name, definition in @definitions { written.add(name, write_form(definition.form, prefix)) }
+  for name, definition in @definitions {
+    written.add(name, match definition.content {
+      :object(described) => write_object(described, prefix)
+      :alias(form) => write_form(form, prefix)
+    })
+  }
+
   written.finish()
 }
 
@@ -34,7 +40,6 @@ fn write_form(form: Form, prefix: Str) -> json.Tree {
       written.add("additionalProperties", write_form(value, prefix))
       written.finish()
     }
-    :object(described) => write_object(described, prefix)
     :reference(name) => one_member("$ref", write_reference(name, prefix))
     :removable(kept) => one_member("anyOf", :list([write_form(kept, prefix), write_type("null")]))
   }

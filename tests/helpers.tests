@@ -2,7 +2,7 @@ import json
 import schemaviews { ObjectForm, Schema }
 
 pub fn object_named(schema: Schema, name: Str) -> ObjectForm {
-  :object(found) = schema.definitions[name].form else panic("{name} isn't an object")
+  :object(found) = schema.definitions[name].content else panic("{name} isn't an object")
   found
 }
 
