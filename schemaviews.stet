@@ -7,7 +7,7 @@ import json
 
 part parts/describing, parts/rules, parts/mistakes
 part parts/forms, parts/carrying, parts/deferring, parts/sharing
-part parts/writing, parts/checking
+part parts/writing, parts/checking, parts/promises
 
 // A description that has been checked. Every name in it refers to something.
 pub type Master { types: Map<Text, Body>, names: Map<Variant, Text> }
@@ -56,11 +56,22 @@ pub type Schema {
 
 // Derives a view of the type named `resource`.
 pub fn Master.derive(self, resource: Str, view: View) -> Schema fails UnknownResource {
+  claim fails == not @types.has(resource)
+
+  // No response mentions a write-only field, and no request a server-assigned one, at any depth.
+  claim if succeeds {
+    every _, definition in result.definitions { @is_safe(definition, view) }
+  }
+
   if not @types.has(resource) { fail UnknownResource { name: resource } }
 
   start = Variant { type_name: resource, view }
+  variants = graph.reachable([start], each => @body(each.type_name).references(each.view)).keys()
   var definitions = Map<Text, Definition>()
-  for variant in graph.reachable([start], each => @body(each.type_name).references(each.view)) {
+  for at, variant in variants {
+    invariant every earlier in 0..at { view.leads_to(variants[earlier].view) }
+    invariant every _, definition in definitions { @is_safe(definition, view) }
+
     definitions[@name_of(variant)] = @define(variant)
   }
 
@@ -83,6 +94,8 @@ fn Master.name_of(self, variant: Variant) -> Str {
 }
 
 fn Master.define(self, variant: Variant) -> Definition {
+  claim @is_safe(result, variant.view)
+
   content = @body(variant.type_name).content(variant.view, inner => @name_of(inner))
   Definition { type_name: variant.type_name, content }
 }

@@ -65,6 +65,8 @@ fn Field.evidence(self, state: State, view: View) -> Evidence {
 
 // Returns the conflict that shows a breach, or none if the breach can't be seen or can't happen.
 fn Object.conflict_for(self, breach: [Fact], view: View) -> Conflict? {
+  claim if result is some(conflict) { @is_safe_conflict(conflict, view) }
+
   var conditions = List<Condition>()
   for fact in breach {
     match @field(fact.name).evidence(fact.state, view) {
@@ -78,10 +80,14 @@ fn Object.conflict_for(self, breach: [Fact], view: View) -> Conflict? {
 }
 
 fn Object.conflicts_for(self, rule: Rule, view: View) -> List<Conflict> {
+  claim every conflict in result { @is_safe_conflict(conflict, view) }
+
   rule.breaches().filter_map(breach => @conflict_for(breach, view))
 }
 
 // Rules may overlap, so a conflict that several of them give is only listed once.
 fn Object.conflicts(self, view: View) -> List<Conflict> {
+  claim every conflict in result { @is_safe_conflict(conflict, view) }
+
   Set.of(@rules.flat_map(rule => @conflicts_for(rule, view))).keys()
 }

@@ -51,6 +51,8 @@ fn Body.content(self, view: View, name_of: fn(Variant) -> Text) -> Content {
 }
 
 fn Object.form(self, view: View, name_of: fn(Variant) -> Text) -> ObjectForm {
+  claim @is_safe_form(result, view)
+
   var properties = List<Property>()
   for name, member in @fields {
     if view.shows(member) { properties.push(member.property(name, view, name_of)) }
@@ -90,6 +92,8 @@ fn Shape.form(self, view: View, name_of: fn(Variant) -> Text) -> Form {
 
 // Returns the variants that this type's form refers to, in order.
 fn Body.references(self, view: View) -> List<Variant> {
+  claim every variant in result { view.leads_to(variant.view) }
+
   match self {
     :alias(shape) => if shape.reference(view) is some(variant) { [variant] } else { [] }
     :object(described) => described.fields.filter_map((_, member) => {
@@ -99,6 +103,8 @@ fn Body.references(self, view: View) -> List<Variant> {
 }
 
 fn Shape.reference(self, view: View) -> Variant? {
+  claim if result is some(variant) { view.leads_to(variant.view) }
+
   match self {
     :scalar(_) => none
     :list(item, _) => item.reference(view.inside_list())
