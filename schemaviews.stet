@@ -63,6 +63,15 @@ pub fn Master.derive(self, resource: Str, view: View) -> Schema fails UnknownRes
     every _, definition in result.definitions { @is_safe(definition, view) }
   }
 
+  // Each rule of each type that the resource can contain is either kept or deferred.
+  claim if succeeds {
+    every path: List<Text> {
+      if @is_path(resource, path) {
+        @reports_all(path[path.size - 1], result.kept, result.deferred)
+      }
+    }
+  }
+
   if not @types.has(resource) { fail UnknownResource { name: resource } }
 
   start = Variant { type_name: resource, view }
@@ -75,7 +84,7 @@ pub fn Master.derive(self, resource: Str, view: View) -> Schema fails UnknownRes
     definitions[@name_of(variant)] = @define(variant)
   }
 
-  (kept, deferred) = @sort_rules(resource, view)
+  Report { kept, deferred } = @report(resource, view)
   Schema { root: @name_of(start), definitions, kept, deferred }
 }
 

@@ -32,24 +32,55 @@ type Situation =
 
 data Occurrence { type_name: Text, situation: Situation }
 
-// A rule is only kept if it's kept wherever its type occurs.
-fn Master.sort_rules(self, resource: Str, view: View) -> (List<Kept>, List<Deferred>) {
-  var kept = List<Kept>(), deferred = List<Deferred>()
-  for type_name, situations in @situations(resource, view) {
-    :object(described) = @body(type_name) else continue
-    for rule in described.all_rules() {
-      match situations.filter_map(situation => described.deferral(rule, situation)).first() {
-        some(reason) => deferred.push(Deferred { type_name, rule, reason })
-        none => kept.push(Kept { type_name, rule })
-      }
+data Report { kept: List<Kept> = [], deferred: List<Deferred> = [] }
+
+fn Master.report(self, resource: Str, view: View) -> Report {
+  claim every path: List<Text> {
+    if @is_path(resource, path) {
+      @reports_all(path[path.size - 1], result.kept, result.deferred)
     }
   }
 
-  (kept, deferred)
+  found = @situations(resource, view)
+  var report = Report {}
+  for type_name, situations in found {
+    invariant every done, _ in found {
+      _rest.has(done) or @reports_all(done, report.kept, report.deferred)
+    }
+
+    if @body(type_name) is :object(described) { report.add(type_name, described, situations) }
+  }
+
+  report
+}
+
+// A rule is only kept if it's kept in every situation that its type can be in.
+fn Report.add(edit self, type_name: Str, described: Object, situations: [Situation]) {
+  claim every each in old @kept { @kept.has(each) }
+  claim every each in old @deferred { @deferred.has(each) }
+  claim every rule: Rule {
+    if described.has_rule(rule) { is_reported(type_name, rule, @kept, @deferred) }
+  }
+
+  rules = described.all_rules()
+  for at, rule in rules {
+    invariant every each in old @kept { @kept.has(each) }
+    invariant every each in old @deferred { @deferred.has(each) }
+    invariant every done in rules[..at] { is_reported(type_name, done, @kept, @deferred) }
+
+    match situations.filter_map(situation => described.deferral(rule, situation)).first() {
+      some(reason) => @deferred.push(Deferred { type_name, rule, reason })
+      none => @kept.push(Kept { type_name, rule })
+    }
+  }
 }
 
 // Marking a field as required is a rule like any other.
 fn Object.all_rules(self) -> List<Rule> {
+  claim every rule: Rule {
+    if @has_rule(rule) { result.has(rule) }
+  }
+
   marks = @fields.filter_map((name, member) => if member.is_required {
     Rule.required(name)
   } else {
@@ -79,19 +110,35 @@ fn Object.deferral(self, rule: Rule, situation: Situation) -> Reason? {
 
 // Returns each type that the resource can contain, with the situations that it can be in.
 fn Master.situations(self, resource: Str, view: View) -> Map<Text, List<Situation>> {
-  start = Occurrence { type_name: resource, situation: :shown(view) }
-  var found = Map<Text, List<Situation>>()
-  for each in graph.reachable(
-    [start],
-    outer => @body(outer.type_name).occurrences(outer.situation),
-  ) {
-    found.get_or_insert(each.type_name, []).push(each.situation)
+  claim every path: List<Text> {
+    if @is_path(resource, path) { result.has(path[path.size - 1]) }
   }
+
+  start = Occurrence { type_name: resource, situation: :shown(view) }
+  occurrences =
+    graph.reachable([start], outer => @body(outer.type_name).occurrences(outer.situation)).keys()
+  prove @is_closed(occurrences)
+  prove every path: List<Text> {
+    if @is_path(resource, path) {
+      any each in occurrences { each.type_name == path[path.size - 1] }
+    }
+  } by {
+    @path_is_covered(resource, path, occurrences)
+  }
+
+  var found = Map<Text, List<Situation>>()
+  for each in occurrences { found.get_or_insert(each.type_name, []).push(each.situation) }
 
   found
 }
 
 fn Body.occurrences(self, situation: Situation) -> List<Occurrence> {
+  claim every type_name: Text {
+    if @leads_to(type_name) {
+      any inner in result { inner.type_name == type_name }
+    }
+  }
+
   match self {
     :alias(shape) => if shape.occurrence(situation) is some(inner) { [inner] } else { [] }
     :object(described) => described.fields.filter_map((_, member) => {
@@ -101,6 +148,10 @@ fn Body.occurrences(self, situation: Situation) -> List<Occurrence> {
 }
 
 fn Shape.occurrence(self, situation: Situation) -> Occurrence? {
+  claim every type_name: Text {
+    if @leads_to(type_name) { result is some(inner) and inner.type_name == type_name }
+  }
+
   match self {
     :scalar(_) => none
     :list(item, _) => item.occurrence(situation.inside_list())
