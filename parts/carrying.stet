@@ -66,9 +66,35 @@ fn Field.evidence(self, state: State, view: View) -> Evidence {
 // Returns the conflict that shows a breach, or none if the breach can't be seen or can't happen.
 fn Object.conflict_for(self, breach: [Fact], view: View) -> Conflict? {
   claim if result is some(conflict) { @is_safe_conflict(conflict, view) }
+  claim every body: json.Tree {
+    every record: json.Tree {
+      if @goes_with(view, body, record) {
+        match result {
+          some(conflict) => if view == :update {
+            not conflict.applies_to(body) or all_hold(breach, record)
+          } else {
+            conflict.applies_to(body) == all_hold(breach, record)
+          }
+          none => not (@shows_all(breach, view) and all_hold(breach, record))
+        }
+      }
+    }
+  }
 
   var conditions = List<Condition>()
-  for fact in breach {
+  for at, fact in breach {
+    invariant every body: json.Tree {
+      every record: json.Tree {
+        if @goes_with(view, body, record) {
+          if view == :update {
+            not all_pass(conditions, body) or all_hold(breach[..at], record)
+          } else {
+            all_pass(conditions, body) == all_hold(breach[..at], record)
+          }
+        }
+      }
+    }
+
     match @field(fact.name).evidence(fact.state, view) {
       :unseen | :impossible => return none
       :certain => {}
@@ -81,13 +107,57 @@ fn Object.conflict_for(self, breach: [Fact], view: View) -> Conflict? {
 
 fn Object.conflicts_for(self, rule: Rule, view: View) -> List<Conflict> {
   claim every conflict in result { @is_safe_conflict(conflict, view) }
+  claim @is_fair(result, [rule], view)
+  claim if @shows_rule(rule, view) and (view != :update or result.is_empty()) {
+    @enforces(result, rule, view)
+  }
 
-  rule.breaches().filter_map(breach => @conflict_for(breach, view))
+  breaches = rule.breaches()
+  prove if @shows_rule(rule, view) {
+    every breach in breaches { @shows_all(breach, view) }
+  }
+
+  var found = List<Conflict>()
+  for at, breach in breaches {
+    invariant every conflict in found { @is_safe_conflict(conflict, view) }
+    invariant @is_fair(found, [rule], view)
+    invariant if @shows_rule(rule, view) and (view != :update or found.is_empty()) {
+      every body: json.Tree {
+        every record: json.Tree {
+          if @goes_with(view, body, record) and is_breached(breaches[..at], record) {
+            any_applies(found, body)
+          }
+        }
+      }
+    }
+
+    if @conflict_for(breach, view) is some(conflict) { found.push(conflict) }
+  }
+
+  found
 }
 
 // Rules may overlap, so a conflict that several of them give is only listed once.
 fn Object.conflicts(self, view: View) -> List<Conflict> {
   claim every conflict in result { @is_safe_conflict(conflict, view) }
+  claim @is_fair(result, @rules, view)
+  claim every rule in @rules {
+    if @shows_rule(rule, view) and view != :update { @enforces(result, rule, view) }
+  }
 
-  Set.of(@rules.flat_map(rule => @conflicts_for(rule, view))).keys()
+  var found = List<Conflict>()
+  for at, rule in @rules {
+    invariant every conflict in found { @is_safe_conflict(conflict, view) }
+    invariant @is_fair(found, @rules, view)
+    invariant every done in @rules[..at] {
+      if @shows_rule(done, view) and view != :update { @enforces(found, done, view) }
+    }
+
+    found.append(@conflicts_for(rule, view))
+  }
+
+  distinct = Set.of(found).keys()
+  prove every conflict in found { distinct.has(conflict) }
+  prove every conflict in distinct { found.has(conflict) }
+  distinct
 }

@@ -92,6 +92,12 @@ fn Object.all_rules(self) -> List<Rule> {
 
 // Returns why a rule has to wait for the full record, or none if it doesn't.
 fn Object.deferral(self, rule: Rule, situation: Situation) -> Reason? {
+  claim if result is none {
+    situation.view() is some(view)
+      and @shows_rule(rule, view)
+      and (view != :update or @enforces([], rule, view))
+  }
+
   view = situation.view() else return :hidden_parent
   names = rule.field_names()
   if names.first_where(name => not view.shows(@field(name))) is some(name) {

@@ -52,6 +52,10 @@ fn Body.content(self, view: View, name_of: fn(Variant) -> Text) -> Content {
 
 fn Object.form(self, view: View, name_of: fn(Variant) -> Text) -> ObjectForm {
   claim @is_safe_form(result, view)
+  claim result.conflicts == @conflicts(view)
+  claim every name, member in @fields {
+    is_off_limits(member, view) or any property in result.properties { property.name == name }
+  }
 
   var properties = List<Property>()
   for name, member in @fields {

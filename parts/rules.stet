@@ -60,6 +60,11 @@ type State = present | absent | equal(Value)
 // Returns the ways to break this rule. Each is a list of facts that mustn't all be true. They're
 // as small as they can be, so that a view that lacks one field still keeps those about the others.
 fn Rule.breaches(self) -> List<List<Fact>> {
+  claim every record: json.Tree { is_breached(result, record) == not @holds(record) }
+  claim every breach in result {
+    every fact in breach { @field_names().has(fact.name) }
+  }
+
   match self {
     :required(name) => [all_absent([name])]
     :needs(name, others) => each_with(Fact { name, state: :present }, others, :absent)
@@ -76,13 +81,34 @@ fn all_absent(names: [Text]) -> List<Fact> { names.map(name => Fact { name, stat
 
 // Pairs `first` with the fact that a field is in `state`, for each of these fields.
 fn each_with(first: Fact, names: [Text], state: State) -> List<List<Fact>> {
+  claim every record: json.Tree {
+    is_breached(result, record)
+      == (first.holds(record) and any name in names { Fact { name, state }.holds(record) })
+  }
+
   names.map(name => [first, Fact { name, state }])
 }
 
 // Pairs each field in the `earlier` state with each one after it in the `later` state.
 fn pairs(names: [Text], earlier: State, later: State) -> List<List<Fact>> {
+  claim every record: json.Tree {
+    is_breached(result, record) == has_pair(record, names, earlier, later, names.size)
+  }
+
+  claim every breach in result {
+    every fact in breach { names.has(fact.name) }
+  }
+
   var found = List<List<Fact>>()
   for at, name in names {
+    invariant every record: json.Tree {
+      is_breached(found, record) == has_pair(record, names, earlier, later, at)
+    }
+
+    invariant every breach in found {
+      every fact in breach { names.has(fact.name) }
+    }
+
     found.append(each_with(Fact { name, state: earlier }, names[at + 1..], later))
   }
 

@@ -1,0 +1,163 @@
+// What a rule means, and how a body relates to its full record. It's only here for the proofs.
+part of schemaviews
+
+spec fn has(record: json.Tree, name: Str) -> Bool { record.get(name) is not none }
+
+spec fn has_all(record: json.Tree, names: [Text]) -> Bool {
+  every name in names { has(record, name) }
+}
+
+spec fn has_any(record: json.Tree, names: [Text]) -> Bool {
+  any name in names { has(record, name) }
+}
+
+spec fn has_two(record: json.Tree, names: [Text]) -> Bool {
+  any i in 0..names.size {
+    any j in i + 1..names.size { has(record, names[i]) and has(record, names[j]) }
+  }
+}
+
+spec fn has_value(record: json.Tree, name: Str, value: Value) -> Bool {
+  record.get(name) is some(member) and value.matches(member)
+}
+
+spec fn Rule.holds(self, record: json.Tree) -> Bool {
+  match self {
+    :required(name) => has(record, name)
+    :needs(name, others) => not has(record, name) or has_all(record, others)
+    :needs_when(name, value, others) =>
+      not has_value(record, name, value) or has_all(record, others)
+    :together(names) => not has_any(record, names) or has_all(record, names)
+    :at_least_one(names) => has_any(record, names)
+    :at_most_one(names) => not has_two(record, names)
+    :exactly_one(names) => has_any(record, names) and not has_two(record, names)
+  }
+}
+
+spec fn Fact.holds(self, record: json.Tree) -> Bool {
+  match @state {
+    :present => has(record, @name)
+    :absent => not has(record, @name)
+    :equal(value) => has_value(record, @name, value)
+  }
+}
+
+spec fn all_hold(facts: [Fact], record: json.Tree) -> Bool {
+  every fact in facts { fact.holds(record) }
+}
+
+spec fn is_breached(breaches: [List<Fact>], record: json.Tree) -> Bool {
+  any breach in breaches { all_hold(breach, record) }
+}
+
+spec fn has_pair(
+  record: json.Tree,
+  names: [Text],
+  earlier: State,
+  later: State,
+  before: Int,
+) -> Bool {
+  any i in 0..min(before, names.size) {
+    Fact { name: names[i], state: earlier }.holds(record)
+      and any j in i + 1..names.size { Fact { name: names[j], state: later }.holds(record) }
+  }
+}
+
+// An object or a list may be filled in or trimmed on its way, but any other value stays as it is.
+spec fn is_alike(a: json.Tree, b: json.Tree) -> Bool {
+  identical(a, b) or (a is :list(_) | :object(_) and b is :list(_) | :object(_))
+}
+
+// Whether this field of a body goes with the same field of a full record. What the view leaves out
+// may be anything, and so may what an update doesn't mention.
+spec fn Field.goes_with(self, name: Str, view: View, body: json.Tree, record: json.Tree) -> Bool {
+  if is_off_limits(self, view) { return true }
+  if (@is_required or @default is not none) and not has(record, name) { return false }
+
+  match body.get(name) {
+    some(:null) if view == :update => not has(record, name)
+    some(sent) => record.get(name) is some(full) and is_alike(sent, full)
+    none if view == :update => true
+    none => if view == :creation and @default is some(default) {
+      record.get(name) is some(full) and is_alike(default, full)
+    } else {
+      not has(record, name)
+    }
+  }
+}
+
+spec fn Object.goes_with(self, view: View, body: json.Tree, record: json.Tree) -> Bool {
+  every name, member in @fields { member.goes_with(name, view, body, record) }
+}
+
+spec fn any_applies(conflicts: [Conflict], body: json.Tree) -> Bool {
+  any conflict in conflicts { conflict.applies_to(body) }
+}
+
+// Whether the view has every field that the rule names.
+spec fn Object.shows_rule(self, rule: Rule, view: View) -> Bool {
+  match rule {
+    :required(name) => @may_mention(name, view)
+    :needs(name, others) | :needs_when(name, _, others) =>
+      @may_mention(name, view) and @may_mention_all(others, view)
+    :together(names) | :at_least_one(names) | :at_most_one(names) | :exactly_one(names) =>
+      @may_mention_all(names, view)
+  }
+}
+
+// Whether these conflicts only apply to a body whose full record breaks one of the rules.
+spec fn Object.is_fair(self, conflicts: [Conflict], rules: [Rule], view: View) -> Bool {
+  every body: json.Tree {
+    every record: json.Tree {
+      if @goes_with(view, body, record) and any_applies(conflicts, body) {
+        any rule in rules { not rule.holds(record) }
+      }
+    }
+  }
+}
+
+// Whether one of these conflicts applies to every body whose full record breaks the rule.
+spec fn Object.enforces(self, conflicts: [Conflict], rule: Rule, view: View) -> Bool {
+  every body: json.Tree {
+    every record: json.Tree {
+      if @goes_with(view, body, record) and not rule.holds(record) { any_applies(conflicts, body) }
+    }
+  }
+}
+
+spec fn Object.may_mention_all(self, names: [Text], view: View) -> Bool {
+  every name in names { @may_mention(name, view) }
+}
+
+spec fn Object.shows_all(self, facts: [Fact], view: View) -> Bool {
+  every fact in facts { @may_mention(fact.name, view) }
+}
+
+spec fn all_pass(conditions: [Condition], body: json.Tree) -> Bool {
+  every condition in conditions { condition.test.passes(body.get(condition.name)) }
+}
+
+// No rule makes a view refuse a body whose full record keeps the rules.
+pub proof fn valid_records_pass(described: Object, view: View, body: json.Tree, record: json.Tree) {
+  require described.goes_with(view, body, record)
+  require every rule in described.rules { rule.holds(record) }
+  claim not any_applies(described.conflicts(view), body)
+}
+
+// If a rule isn't deferred, then a body that passes can't give a full record that breaks it.
+pub proof fn kept_rules_hold(
+  described: Object,
+  rule: Rule,
+  situation: Situation,
+  view: View,
+  body: json.Tree,
+  record: json.Tree,
+) {
+  require described.rules.has(rule),
+    situation.view() == view,
+    described.goes_with(view, body, record)
+  claim if described.deferral(rule, situation) returns none
+      and described.conflicts(view) returns conflicts {
+    any_applies(conflicts, body) or rule.holds(record)
+  }
+}
