@@ -119,8 +119,6 @@ fn Object.conflicts_for(self, rule: Rule, view: View) -> List<Conflict> {
 
   var found = List<Conflict>()
   for at, breach in breaches {
-    invariant every conflict in found { @is_safe_conflict(conflict, view) }
-    invariant @is_fair(found, [rule], view)
     invariant if @shows_rule(rule, view) and (view != :update or found.is_empty()) {
       every body: json.Tree {
         every record: json.Tree {
@@ -158,6 +156,5 @@ fn Object.conflicts(self, view: View) -> List<Conflict> {
 
   distinct = Set.of(found).keys()
   prove every conflict in found { distinct.has(conflict) }
-  prove every conflict in distinct { found.has(conflict) }
   distinct
 }

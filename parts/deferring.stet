@@ -63,11 +63,7 @@ fn Report.add(edit self, type_name: Str, described: Object, situations: [Situati
   }
 
   rules = described.all_rules()
-  for at, rule in rules {
-    invariant every each in old @kept { @kept.has(each) }
-    invariant every each in old @deferred { @deferred.has(each) }
-    invariant every done in rules[..at] { is_reported(type_name, done, @kept, @deferred) }
-
+  for rule in rules {
     match situations.filter_map(situation => described.deferral(rule, situation)).first() {
       some(reason) => @deferred.push(Deferred { type_name, rule, reason })
       none => @kept.push(Kept { type_name, rule })

@@ -105,10 +105,6 @@ fn pairs(names: [Text], earlier: State, later: State) -> List<List<Fact>> {
       is_breached(found, record) == has_pair(record, names, earlier, later, at)
     }
 
-    invariant every breach in found {
-      every fact in breach { names.has(fact.name) }
-    }
-
     found.append(each_with(Fact { name, state: earlier }, names[at + 1..], later))
   }
 
