@@ -63,3 +63,15 @@ test "a derived name can't take the place of another type" {
   expect Master.new(types) fails :name_clash("OrderUpdate")
   expect names(Master.new(types, "-"), "OrderUpdate", :update) == "OrderUpdate-Update Order-Update"
 }
+
+test "a difference travels all the way around a long cycle" {
+  count = 2000
+  types = List.filled_by(count, n => {
+    next = field("next", named("T{(n + 1) % count}"))
+    object("T{n}", if n == count - 1 { [next, field("pin", text()).write_only()] } else { [next] })
+  })
+
+  creation = Master.new(types).derive("T0", :creation)
+  expect creation.definitions.size == count
+  expect creation.definitions.keys().all(name => name.ends_with("Create"))
+}
