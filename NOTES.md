@@ -14,3 +14,15 @@ SPEC.md is a brief, so these were decided here.
 4. A rule that's reported as kept needs no second check: if a body passes its schema and the deferred rules hold, the full record keeps every rule.
 5. A rule never makes a view refuse a body whose full record would be valid.
 6. Two views share a named type exactly when it's the same in both, at every depth.
+
+## Other rules
+- A field that's both server-assigned and write-only is only in the full record.
+- A field that's both required and defaulted counts as defaulted. Null can't remove it, or reset it to its default.
+- A default has to be a value that a client could have sent at creation.
+- Limits on a value, such as a text's length, go wherever their field does, and aren't listed as kept or deferred.
+- A rule that names a field which the view leaves out is always deferred.
+- A rule is reported once for its type. If the type occurs in several places, the rule is deferred when any of them defers it, with the first reason found.
+- An update's verdicts assume that the stored record was valid.
+- Rules that contradict each other aren't refused in the master. No full record passes them.
+- `together`, `at_most_one` and `exactly_one` are carried over pair by pair, so a schema grows with the square of the fields in one such rule.
+- As in JSON Schema, 1.0 is an integer, and a text's length is in code points. A number whose exponent has over 15 digits is refused where it has to be compared with a bound.
