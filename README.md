@@ -33,7 +33,7 @@ fn main() {
 }
 ```
 
-demo/main.stet is a longer example, which `stet run demo/main.stet` builds and runs.
+demo/main.stet is a longer example, with a nested type and all the views.
 
 ## Describing a master
 A master is a list of named types: `object(name, fields, rules)`, or `alias(name, shape)` for any other shape. The shapes are `text`, `choice`, `integer`, `number`, `boolean`, `list`, `map` and `named`, which may be recursive. There are no unions, and no field holds null. `Master.new` fails with a `Mistake` for an unknown name, a default that doesn't fit, and the like.
