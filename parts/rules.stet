@@ -39,9 +39,22 @@ fn Value.tree(self) -> json.Tree {
 fn Value.matches(self, tree: json.Tree) -> Bool {
   match self {
     :text(content) => tree is :text(other) and other == content
-    :integer(amount) => tree is :number(other) and other.compare(json.Number.from_int(amount)) == 0
+    :integer(amount) => tree is :number(other) and equals_int(other, amount)
     :boolean(flag) => tree is :bool(other) and other == flag
   }
+}
+
+fn equals_int(spelled: json.Number, amount: Int) -> Bool {
+  if spelled.compare(json.Number.from_int(amount)) is some(order) { return order == 0 }
+
+  // With an exponent that's too long to compare, the only Int that it can be is zero.
+  amount == 0 and is_zero(spelled)
+}
+
+fn is_zero(spelled: json.Number) -> Bool {
+  source = spelled.source.lower_ascii()
+  (mantissa, _) = source.cut('e')
+  not mantissa.bytes.any(digit => digit is '1'..='9')
 }
 
 fn Rule.field_names(self) -> List<Text> {

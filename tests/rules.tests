@@ -67,6 +67,17 @@ test "a rule's number matches however it's spelled" {
   expect verdict(schema, `{"a": 1e1}`) == "the value must change a from 10 or have b"
 }
 
+test "a zero can't get past a rule by having an exponent that's too long to compare" {
+  on_zero = with_rule(:needs_when("a", :integer(0), ["b"]), :creation)
+  on_one = with_rule(:needs_when("a", :integer(1), ["b"]), :creation)
+  for zero in ["0e99999999999999999999", "-0.0E-99999999999999999999"] {
+    expect verdict(on_zero, "\{\"a\": {zero}}") == "the value must change a from 0 or have b"
+    expect verdict(on_one, "\{\"a\": {zero}}") == "ok"
+  }
+
+  expect verdict(each(on_zero, on_one), `{"a": 0.1e99999999999999999999}`) == "ok"
+}
+
 test "a rule can depend on a Boolean" {
   gift = [field("wrap", boolean()), field("card", text())]
   master = Master.new([object("Gift", gift, [:needs_when("wrap", :boolean(true), ["card"])])])
