@@ -1,7 +1,7 @@
 import json
 import schemaviews {
-  Master, Schema, Shape, alias, boolean, choice, field, integer, list, map, named, number, object,
-  text,
+  Master, Schema, Shape, View, alias, boolean, choice, field, integer, list, map, named, number,
+  object, text,
 }
 import ./helpers { verdict }
 
@@ -45,6 +45,7 @@ test "bounds are inclusive and exact" {
   expect verdict(only(integer(max: 1 << 53)), "9007199254740993")
     == "the value must be at most 9007199254740992"
   expect verdict(only(number(0.1, 0.3)), each("0.1", "0.3")) == "ok"
+  expect verdict(only(number()), `"1"`) == "the value must be a number"
   expect verdict(only(number(0.1, 0.3)), "0.31") == "the value must be at most 0.3"
   expect verdict(only(number(max: 1.0)), "1e99999999999999999999")
     == "the value has too long an exponent to compare"
@@ -78,6 +79,23 @@ test "null only removes something in an update, and never a required field" {
   expect verdict(update, `{"name": null}`) == "/name must be a string"
   expect verdict(update, `{"children": [{"name": "b", "labels": null}]}`)
     == "/children/0/labels must be an object"
+}
+
+test "a value is checked through an alias of any shape" {
+  master = Master.new([
+    object("Point", [field("x", integer()).required()]),
+    alias("Spot", named("Point")),
+    alias("Line", list(named("Spot"), min_items: 1)),
+    alias("Lines", map(named("Line"))),
+  ])
+
+  schema = master.derive("Lines", each(View.all))
+  expect verdict(schema, `{"a": [{"x": 1}]}`) == "ok"
+  expect verdict(schema, "[]") == "the value must be an object"
+  expect verdict(schema, `{"a": 1}`) == "/a must be an array"
+  expect verdict(schema, `{"a": []}`) == "/a must have at least 1 item"
+  expect verdict(schema, `{"a": [1]}`) == "/a/0 must be an object"
+  expect verdict(schema, `{"a": [{}]}`) == "/a/0/x is required"
 }
 
 test "the deepest value that json reads can be checked" {

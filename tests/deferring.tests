@@ -1,5 +1,5 @@
 import json
-import schemaviews { Master, Schema, field, list, map, named, object, text }
+import schemaviews { Field, Master, Schema, View, alias, field, list, map, named, object, text }
 
 fn kept(schema: Schema) -> List<Text> { schema.kept.map(each => "{each.type_name}: {each.rule}") }
 
@@ -80,4 +80,62 @@ test "a rule that follows from a required field is deferred where that is" {
   schema =
     Master.new([object("Stop", fields, [:needs("street", ["city"])])]).derive("Stop", :update)
   expect deferred(schema).has("Stop: street needs city (the update may make this object)")
+}
+
+// Describes a Holder whose one field has this shape, and aliases that lead to an Address.
+fn holder(member: Field) -> Master {
+  Master.new([
+    object("Holder", [member]),
+    object("Address", [field("city", text()).required()]),
+    alias("Home", named("Address")),
+    alias("Residence", named("Home")),
+    alias("Homes", list(named("Address"))),
+    alias("HomesByName", map(named("Address"))),
+  ])
+}
+
+fn has_deferred_city(schema: Schema, why: Str) -> Bool {
+  deferred(schema).has("Address: city is required ({why})")
+    and not kept(schema).has("Address: city is required")
+}
+
+test "a hidden field hides what's behind an alias" {
+  member = field("it", named(each("Home", "Residence", "Homes", "HomesByName")))
+  why = "it can be inside a field that this view leaves out"
+  expect has_deferred_city(holder(member.write_only()).derive("Holder", :response), why)
+  for view in [View.creation, View.update] {
+    expect has_deferred_city(holder(member.server_assigned()).derive("Holder", view), why)
+  }
+}
+
+test "an update may make an object that's behind an alias" {
+  member = each(
+    field("it", named("Home")),
+    field("it", named("Residence")),
+    field("it", map(named("Home"))).required(),
+    field("it", named("HomesByName")).required(),
+  )
+
+  schema = holder(member).derive("Holder", :update)
+  expect has_deferred_city(schema, "the update may make this object")
+}
+
+test "an update keeps a required field of an object that's surely stored, or is inside a list" {
+  member = each(
+    field("it", named("Residence")).required(),
+    field("it", named("Homes")),
+    field("it", map(named("Homes"))),
+    field("it", list(named("HomesByName"))),
+  )
+
+  schema = holder(member).derive("Holder", :update)
+  expect schema.deferred.is_empty() and kept(schema).has("Address: city is required")
+}
+
+test "no other view defers a rule just for being inside a list, a map or an alias" {
+  shapes = [list(named("Address")), map(named("Address")), list(map(named("Residence")))]
+  for shape in shapes {
+    schema = holder(field("it", shape)).derive("Holder", each(View.creation, :response, :record))
+    expect schema.deferred.is_empty() and kept(schema) == ["Address: city is required"]
+  }
 }

@@ -1,5 +1,5 @@
 import schemaviews {
-  Field, Master, Rule, Schema, View, boolean, choice, field, integer, object, text,
+  Field, Master, Rule, Schema, Value, View, boolean, choice, field, integer, object, text,
 }
 import ./helpers { verdict }
 
@@ -84,6 +84,21 @@ test "a rule can depend on a Boolean" {
   expect verdict(master.derive("Gift", :creation), `{"wrap": false}`) == "ok"
   expect verdict(master.derive("Gift", :creation), `{"wrap": true}`)
     == "the value must change wrap from true or have card"
+}
+
+test "a rule's value is written as it was given" {
+  (shape, value, source) = each(
+    (boolean(), Value.boolean(true), "true"),
+    (boolean(), Value.boolean(false), "false"),
+    (integer(), Value.integer(-3), "-3"),
+    (text(), Value.text("1"), `"1"`),
+  )
+
+  master = Master.new([
+    object("It", [field("a", shape), field("b", text())], [:needs_when("a", value, ["b"])]),
+  ])
+  expect written(master.derive("It", :creation), "allOf")
+    == `[{"not":{"required":["a"],"properties":{"a":{"const":?},"b":false}}}]`.replace("?", source)
 }
 
 test "a rule has to name fields of its type, once each, and values that they can have" {

@@ -1,5 +1,6 @@
 import schemaviews {
-  Master, Shape, alias, boolean, choice, field, integer, list, map, named, number, object, text,
+  Master, Shape, View, alias, boolean, choice, field, integer, list, map, named, number, object,
+  text,
 }
 import ./helpers { parse }
 
@@ -61,4 +62,29 @@ test "a type's name is escaped in a reference" {
   name = "a/b~c d%é"
   document = Master.new([alias(name, text())]).derive(name, :response).json_schema()
   expect document.at("$ref").as_text() == "#/$defs/a~1b~0c%20d%25%C3%A9"
+}
+
+test "a default of any shape is written at creation, and in no other view" {
+  (shape, source) = each(
+    (list(integer()), "[1,2]"),
+    (list(integer()), "[]"),
+    (map(boolean()), `{"a":true}`),
+    (named("Point"), `{"x":0.5}`),
+  )
+
+  master = Master.new([
+    object("It", [field("value", shape).defaults_to(parse(source))]),
+    object("Point", [field("x", number())]),
+  ])
+
+  for view in View.all {
+    schema = master.derive("It", view)
+    default = schema.json_definitions("")
+      .at(schema.root)
+      .at("properties")
+      .at("value")
+      .get("default")
+      ?.json()
+    expect default == if view == :creation { source } else { none }
+  }
 }
