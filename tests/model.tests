@@ -1,7 +1,7 @@
 // Tries the rules that must always hold on random masters.
 import json { Tree }
 import random
-import schemaviews { Shape, View, named }
+import schemaviews { Shape, View }
 import ./helpers { passes }
 import ./worlds { World, type_names }
 
@@ -10,13 +10,13 @@ test "a view takes each valid record's body, and only lets deferred rules be bro
   world = World.new(edit rng)
   master = world.master()
   for view in View.all {
-    schema = master.derive("A", view)
+    schema = master.derive(world.resource, view)
     var stored = Tree.null
     for _ in 0..20 {
-      record = world.value(named("A"), stored, 3, edit rng)
-      broken = world.broken_rules(named("A"), record)
+      record = world.value(world.root(), stored, 3, edit rng)
+      broken = world.broken_rules(world.root(), record)
       if view != :update or stored is not :null {
-        body = world.body(named("A"), record, view, stored, edit rng)
+        body = world.body(world.root(), record, view, stored, edit rng)
         if passes(schema, body) {
           for (type_name, rule) in broken {
             expect schema.deferred.any(each => each.type_name == type_name and each.rule == rule)
@@ -35,9 +35,11 @@ test "no schema's text names a field that its view leaves out" (seed: u32) {
   var rng = random.new(seed)
   world = World.new(edit rng)
   master = world.master()
-  response = master.derive("A", :response).json_schema().json()
-  requests = [View.creation, View.update].map(view => master.derive("A", view).json_schema().json())
-  for _, each in world.types {
+  response = master.derive(world.resource, :response).json_schema().json()
+  requests = [View.creation, View.update].map(
+    view => master.derive(world.resource, view).json_schema().json()
+  )
+  for _, each in world.objects {
     for member in each.fields {
       if member.is_write_only { expect not response.contains(member.name) }
       if member.is_server_assigned { expect not requests.any(text => text.contains(member.name)) }
@@ -56,28 +58,32 @@ fn leads_to(shape: Shape, type_name: Str) -> Bool {
 test "each rule of each type that the resource can contain is reported once" (seed: u32) {
   var rng = random.new(seed)
   world = World.new(edit rng)
-  var contained: List<Text> = ["A"]
+  var contained: List<Text> = [world.resource]
   for _ in type_names {
     for outer in copy contained {
+      shapes: List<Shape> = match world.objects.get(outer) {
+        some(described) => described.fields.map(member => member.shape)
+        none => [world.aliases[outer]]
+      }
+
       for inner in type_names {
-        if world.types[outer].fields.any(member => leads_to(member.shape, inner)) {
-          contained.push_unique(inner)
-        }
+        if shapes.any(shape => leads_to(shape, inner)) { contained.push_unique(inner) }
       }
     }
   }
 
   var expected = List<Text>()
   for name in contained {
-    for member in world.types[name].fields {
+    described = world.objects.get(name) else continue
+    for member in described.fields {
       if member.is_required { expected.push("{name}: {member.name} is required") }
     }
 
-    for rule in world.types[name].rules { expected.push("{name}: {rule}") }
+    for rule in described.rules { expected.push("{name}: {rule}") }
   }
 
   for view in View.all {
-    schema = world.master().derive("A", view)
+    schema = world.master().derive(world.resource, view)
     kept = schema.kept.map(each => "{each.type_name}: {each.rule}")
     deferred = schema.deferred.map(each => "{each.type_name}: {each.rule}")
     expect (kept + deferred).sorted() == expected.sorted()
@@ -107,8 +113,9 @@ fn unfold(schema: Tree, definitions: Tree, depth: Int) -> Tree {
 
 test "two views share a type exactly when it's the same at every depth" (seed: u32) {
   var rng = random.new(seed)
-  master = World.new(edit rng).master()
-  schemas = View.all.map(view => master.derive("A", view))
+  world = World.new(edit rng)
+  master = world.master()
+  schemas = View.all.map(view => master.derive(world.resource, view))
 
   // The shortest path to a difference passes through each type at most once.
   unfolded = schemas.map(schema => {

@@ -2,9 +2,9 @@
 // follows the standard for the keywords that random masters give.
 import json { Tree }
 import random { Rng }
-import schemaviews { View, named }
-import ./helpers { passes }
-import ./worlds { World }
+import schemaviews { View }
+import ./helpers { parse, passes }
+import ./worlds { World, pick }
 
 fn is_valid(value: Tree, schema: Tree, definitions: Tree) -> Bool {
   :object(keywords) = schema else return schema == :bool(true)
@@ -15,11 +15,16 @@ fn meets(value: Tree, keyword: Str, schema: Tree, definitions: Tree) -> Bool {
   argument = member(schema, keyword)
   match keyword {
     "$ref" => is_valid(value, member(definitions, string(argument)), definitions)
-    "type" => type_of(value) == string(argument)
-    "const" => value == argument
-    "default" => true
-    "minimum" => value is not :number(_) or integer(value) >= integer(argument)
-    "maximum" => value is not :number(_) or integer(value) <= integer(argument)
+    "type" => has_type(value, string(argument))
+    "const" => is_equal(value, argument)
+    "enum" => items(argument).any(option => is_equal(value, option))
+    "default" | "format" => true
+    "minimum" => value is not :number(_) or amount(value) >= amount(argument)
+    "maximum" => value is not :number(_) or amount(value) <= amount(argument)
+    "minLength" => value is not :text(_) or string(value).char_count() >= integer(argument)
+    "maxLength" => value is not :text(_) or string(value).char_count() <= integer(argument)
+    "minItems" => value is not :list(_) or items(value).size >= integer(argument)
+    "maxItems" => value is not :list(_) or items(value).size <= integer(argument)
     "not" => not is_valid(value, argument, definitions)
     "anyOf" => items(argument).any(option => is_valid(value, option, definitions))
     "allOf" => items(argument).all(option => is_valid(value, option, definitions))
@@ -38,13 +43,19 @@ fn meets(value: Tree, keyword: Str, schema: Tree, definitions: Tree) -> Bool {
   }
 }
 
-table type_of(value: Tree) -> Str {
-  :null      => "null"
-  :bool(_)   => "boolean"
-  :number(_) => "integer"
-  :text(_)   => "string"
-  :list(_)   => "array"
-  :object(_) => "object"
+fn has_type(value: Tree, name: Str) -> Bool {
+  match value {
+    :null => name == "null"
+    :bool(_) => name == "boolean"
+    :number(_) => name == "number" or (name == "integer" and amount(value) == amount(value).floor())
+    :text(_) => name == "string"
+    :list(_) => name == "array"
+    :object(_) => name == "object"
+  }
+}
+
+fn is_equal(a: Tree, b: Tree) -> Bool {
+  if a is :number(_) and b is :number(_) { amount(a) == amount(b) } else { a == b }
 }
 
 fn member(tree: Tree, name: Str) -> read Tree { tree.get(name) else panic("no member {name}") }
@@ -52,6 +63,8 @@ fn member(tree: Tree, name: Str) -> read Tree { tree.get(name) else panic("no me
 fn string(tree: Tree) -> Str { tree.as_text() else panic("not a string") }
 
 fn integer(tree: Tree) -> Int { tree.as_int() else panic("not an integer") }
+
+fn amount(tree: Tree) -> F64 { tree.as_float() else panic("not a number") }
 
 fn items(tree: Tree) -> List<Tree> {
   if tree is :list(found) { found } else { [] }
@@ -67,19 +80,12 @@ fn has_all(value: Tree, listed: Tree) -> Bool {
   items(listed).all(name => value.get(string(name)) is not none)
 }
 
+const misfits =
+  `[null, null, null, -1, 0.5, 1.0, 2, true, "", "z", "xyz", [], [0, 0, 0], {}, {"k0": 0}]`
+
 // Now and then, replaces a part of the value by something that may not belong there.
 fn damaged(value: Tree, edit rng: Rng) -> Tree {
-  if rng.chance(0.05) {
-    wrong: List<Tree> = [
-      :null,
-      :null,
-      json.from_int(2),
-      :text(""),
-      :list([]),
-      json.from_members([]),
-    ]
-    return wrong[rng.below(wrong.size)]
-  }
+  if rng.chance(0.1) { return pick(items(parse(misfits)), edit rng) }
 
   match value {
     :list(parts) => :list(parts.map(item => damaged(item, edit rng)))
@@ -97,12 +103,17 @@ test "the JSON Schema takes just the values that check does" (seed: u32) {
   world = World.new(edit rng)
   master = world.master()
   for view in View.all {
-    schema = master.derive("A", view)
+    schema = master.derive(world.resource, view)
     definitions = schema.json_definitions("")
     for _ in 0..10 {
-      stored = if view == :update { world.value(named("A"), :null, 2, edit rng) } else { Tree.null }
-      record = world.value(named("A"), stored, 2, edit rng)
-      body = world.body(named("A"), record, view, stored, edit rng)
+      stored = if view == :update {
+        world.value(world.root(), :null, 2, edit rng)
+      } else {
+        Tree.null
+      }
+
+      record = world.value(world.root(), stored, 2, edit rng)
+      body = world.body(world.root(), record, view, stored, edit rng)
       for value in [record, body, damaged(body, edit rng)] {
         expect is_valid(value, member(definitions, schema.root), definitions)
           == passes(schema, value)

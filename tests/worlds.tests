@@ -2,55 +2,116 @@
 // describe them, and works out everything else from the meaning of the marks and rules.
 import json { Tree }
 import random { Rng }
-import schemaviews { Field, Master, Rule, Shape, View, field, integer, list, map, named, object }
+import schemaviews {
+  Field, Master, Rule, Scalar, Shape, Value, View, alias, boolean, choice, field, integer, list,
+  map, named, number, object, text,
+}
+import ./helpers { parse }
 
-pub data WorldType { fields: List<Field>, rules: List<Rule> }
+pub data WorldObject { fields: List<Field>, rules: List<Rule> }
 
-pub data World { types: Map<Text, WorldType> }
+// `resource` is the name of the type to derive.
+pub data World { objects: Map<Text, WorldObject>, aliases: Map<Text, Shape>, resource: Text }
 
-pub const type_names: List<Text> = ["A", "B", "C"]
+const object_names: List<Text> = ["A", "B", "C"]
+pub const type_names: List<Text> = object_names + ["X", "Y"]
 
 pub fn World.new(edit rng: Rng) -> World {
-  var types = Map<Text, WorldType>()
-  for type_name in type_names {
+  var world = World {
+    objects: Map(),
+    aliases: Map(),
+    resource: if rng.chance(0.85) { "A" } else { "Y" },
+  }
+
+  for at in object_names.size..type_names.size {
+    // An alias only renames an earlier type, since aliases mustn't just name each other.
+    shape = random_shape(edit rng)
+    world.aliases[type_names[at]] = if shape is :named(_) {
+      named(type_names[rng.below(at)])
+    } else {
+      shape
+    }
+  }
+
+  for type_name in object_names {
     var fields = List<Field>(), rules = List<Rule>()
 
     // Some types have no marks at all, so that views often have something to share.
     mark_chance = if rng.chance(0.4) { 0.0 } else { 0.25 }
     for n in 0..rng.below(5) {
-      fields.push(random_field("{type_name}{n}", mark_chance, edit rng))
+      fields.push(world.random_field("{type_name}{n}", mark_chance, edit rng))
     }
 
     if fields.size >= 2 {
-      for _ in 0..rng.below(3) { rules.push(random_rule(fields, edit rng)) }
+      for _ in 0..rng.below(3) { rules.push(world.random_rule(fields, edit rng)) }
     }
 
-    types[type_name] = WorldType { fields, rules }
+    world.objects[type_name] = WorldObject { fields, rules }
   }
 
-  World { types }
+  world
 }
 
-fn random_field(name: Str, mark_chance: F64, edit rng: Rng) -> Field {
-  inner = named(type_names[rng.below(type_names.size)])
-  shapes = [integer(0, 1), integer(0, 1), integer(0, 1), inner, inner, list(inner), map(inner)]
-  var made = field(name, shapes[rng.below(shapes.size)])
+fn random_shape(edit rng: Rng) -> Shape {
+  match rng.below(10) {
+    0 => list(random_shape(edit rng), max_items: if rng.chance(0.5) { 2 } else { none })
+    1 => map(random_shape(edit rng))
+    2 => list(named(pick(type_names, edit rng)))
+    3 => map(named(pick(type_names, edit rng)))
+    4..=6 => named(pick(type_names, edit rng))
+    else => if rng.chance(0.1) {
+      list(random_scalar(edit rng), min_items: 1)
+    } else {
+      random_scalar(edit rng)
+    }
+  }
+}
+
+fn random_scalar(edit rng: Rng) -> Shape {
+  pick(
+    [integer(0, 1), number(0.0, 1.0), boolean(), choice(["x", "y"]), text(1, 2, "name")],
+    edit rng,
+  )
+}
+
+// Two values that fit one of the random scalars. There are so few, so that rules often apply.
+table samples(scalar: Scalar) -> List<Tree> {
+  :integer(_) => [parse("0"), parse("1")]
+  :number(_)  => [parse("0.5"), parse("1.0")]
+  :boolean    => [:bool(false), :bool(true)]
+  :choice(_)  => [:text("x"), :text("y")]
+  :text(_, _) => [:text("x"), :text("é😀")]
+}
+
+table rule_values(scalar: Scalar) -> List<Value> {
+  :integer(_) or :number(_) => [:integer(0), :integer(1)]
+  :boolean                  => [:boolean(false), :boolean(true)]
+  :choice(_) or :text(_, _) => [:text("x"), :text("y")]
+}
+
+pub fn pick<T: Copy>(options: [T], edit rng: Rng) -> T {
+  rng.choice(options) else panic("no options")
+}
+
+fn World.random_field(self, name: Str, mark_chance: F64, edit rng: Rng) -> Field {
+  var made =
+    field(name, if rng.chance(0.2) { random_scalar(edit rng) } else { random_shape(edit rng) })
   if rng.chance(mark_chance) { made = made.server_assigned() }
   if rng.chance(mark_chance) { made = made.write_only() }
   if rng.chance(0.25) { made = made.required() }
-  if made.shape is :scalar(_) and rng.chance(mark_chance) {
-    made = made.defaults_to(json.from_int(rng.below(2)))
+  if @resolve(made.shape) is :scalar(scalar) and rng.chance(mark_chance) {
+    made = made.defaults_to(pick(samples(scalar), edit rng))
   }
 
   made
 }
 
-fn random_rule(fields: [Field], edit rng: Rng) -> Rule {
+fn World.random_rule(self, fields: [Field], edit rng: Rng) -> Rule {
   chosen = rng.sample(fields, min(2 + rng.below(2), fields.size))
   names = chosen.map(each => each.name)
   match rng.below(8) {
-    0 | 1 if chosen[0].shape is :scalar(_) =>
-      :needs_when(names[0], :integer(rng.below(2)), copy names[1..])
+    0 | 1 if @resolve(chosen[0].shape) is :scalar(scalar) =>
+      :needs_when(names[0], pick(rule_values(scalar), edit rng), copy names[1..])
     0..=2 => :needs(names[0], copy names[1..])
     3 => :together(names)
     4 => :at_least_one(names)
@@ -61,7 +122,19 @@ fn random_rule(fields: [Field], edit rng: Rng) -> Rule {
 }
 
 pub fn World.master(self) -> Master {
-  Master.new(@types.map((name, each) => object(name, each.fields, each.rules)))
+  objects = @objects.map((name, each) => object(name, each.fields, each.rules))
+  Master.new(objects + @aliases.map((name, shape) => alias(name, shape)))
+}
+
+pub fn World.root(self) -> Shape { named(@resource) }
+
+// Follows aliases, so that a result that's `named` is an object.
+pub fn World.resolve(self, shape: Shape) -> Shape {
+  if shape is :named(name) and @aliases.get(name) is some(target) {
+    @resolve(target)
+  } else {
+    shape
+  }
 }
 
 // Returns a value of this shape, with its defaults in place, which may well break rules. About half
@@ -71,15 +144,16 @@ pub fn World.value(self, shape: Shape, like: Tree, depth: Int, edit rng: Rng) ->
 
   count = if depth > 0 { rng.below(3) } else { 0 }
   var made = json.from_members([])
-  match shape {
-    :scalar(_) => return json.from_int(rng.below(2))
-    :list(item, _) =>
-      return :list(List.filled_by(count, _ => @value(item, :null, depth - 1, edit rng)))
+  match @resolve(shape) {
+    :scalar(scalar) => return pick(samples(scalar), edit rng)
+    :list(item, size) => return :list(
+      List.filled_by(max(count, size.min else 0), _ => @value(item, :null, depth - 1, edit rng))
+    )
     :map(inner) => for n in 0..count {
       _ = made.put("k{n}", @value(inner, like.get("k{n}") else :null, depth - 1, edit rng))
     }
-    :named(name) => for member in @types[name].fields {
-      if depth <= 0 and member.shape is :named(_) { continue }
+    :named(name) => for member in @objects[name].fields {
+      if depth <= 0 and @resolve(member.shape) is :named(_) { continue }
       if member.default is not none or rng.chance(if member.is_required { 0.9 } else { 0.5 }) {
         _ = made.put(
           member.name,
@@ -95,12 +169,12 @@ pub fn World.value(self, shape: Shape, like: Tree, depth: Int, edit rng: Rng) ->
 // Returns each rule that's broken anywhere in a full record, with the name of its type.
 pub fn World.broken_rules(self, shape: Shape, value: Tree) -> List<(Text, Rule)> {
   var broken = List<(Text, Rule)>()
-  match (shape, value) {
+  match (@resolve(shape), value) {
     (:list(item, _), :list(items)) => broken = items.flat_map(each => @broken_rules(item, each))
     (:map(inner), :object(members)) =>
       broken = members.values.flat_map(each => @broken_rules(inner, each))
     (:named(name), _) => {
-      for member in @types[name].fields {
+      for member in @objects[name].fields {
         if value.get(member.name) is some(inner) {
           broken.append(@broken_rules(member.shape, inner))
         } else if member.is_required {
@@ -108,7 +182,7 @@ pub fn World.broken_rules(self, shape: Shape, value: Tree) -> List<(Text, Rule)>
         }
       }
 
-      for rule in @types[name].rules {
+      for rule in @objects[name].rules {
         if not holds(rule, value) { broken.push((name, rule)) }
       }
     }
@@ -123,7 +197,12 @@ fn holds(rule: Rule, record: Tree) -> Bool {
     :required(name) => count_present([name], record) == 1
     :needs(name, others) => record.get(name) is none or count_present(others, record) == others.size
     :needs_when(name, value, others) => {
-      applies = value is :integer(n) and record.get(name)?.as_int() == n
+      applies = match value {
+        :integer(amount) => record.get(name)?.as_float() == F64(amount)
+        :text(content) => record.get(name)?.as_text() == content
+        :boolean(flag) => record.get(name)?.as_bool() == flag
+      }
+
       not applies or count_present(others, record) == others.size
     }
     :together(names) => [0, names.size].has(count_present(names, record))
@@ -148,7 +227,7 @@ pub fn World.body(
   edit rng: Rng,
 ) -> Tree {
   var made = json.from_members([])
-  match (shape, value) {
+  match (@resolve(shape), value) {
     (:list(item, _), :list(items)) => {
       item_view = if view == :update { View.creation } else { view }
       return :list(items.map(each => @body(item, each, item_view, :null, edit rng)))
@@ -156,7 +235,7 @@ pub fn World.body(
     (:map(inner), _) => for key in ["k0", "k1"] {
       @add_member(edit made, field(key, inner), value, view, stored, edit rng)
     }
-    (:named(name), _) => for member in @types[name].fields {
+    (:named(name), _) => for member in @objects[name].fields {
       if member.is_server_assigned and view is :creation | :update { continue }
       if member.is_write_only and view == :response { continue }
       @add_member(edit made, member, value, view, stored, edit rng)
