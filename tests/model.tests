@@ -94,7 +94,12 @@ test "each rule of each type that the resource can contain is reported once" (se
 fn unfold(schema: Tree, definitions: Tree, depth: Int) -> Tree {
   if schema.get("$ref")?.as_text() is some(name) {
     target = definitions.get(name) else panic("{name} isn't defined")
-    return if depth == 0 { :null } else { unfold(target, definitions, depth - 1) }
+    var unfolded = copy schema
+    _ = unfolded.put(
+      "$ref",
+      if depth == 0 { :null } else { unfold(target, definitions, depth - 1) },
+    )
+    return unfolded
   }
 
   match schema {

@@ -54,6 +54,16 @@ test "an update shares a list with creation, but not a map" {
   expect names(master, "Labels", :update) == "LabelsUpdate"
 }
 
+test "a default beside a reference is a difference" {
+  master = Master.new([
+    object("User", [field("role", named("Role")).defaults_to(:text("member"))]),
+    alias("Role", text()),
+  ])
+
+  expect names(master, "User", :creation) == "UserCreate Role"
+  expect names(master, "User", :update) == "UserUpdate Role"
+}
+
 test "a derived name can't take the place of another type" {
   types: List<NamedType> = [
     object("Order", [field("note", text())]),
