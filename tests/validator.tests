@@ -1,8 +1,9 @@
-// Shows that the JSON Schema that's written means what `check` does, by a plain validator that
-// follows the standard for the keywords that random masters give.
+// Shows that `check` and the JSON Schema that's written both take the right values. The schema is
+// read by a plain validator, which follows the standard for the keywords that the package writes.
 import json { Tree }
 import random { Rng }
 import schemaviews { View }
+import ./expected { should_take }
 import ./helpers { parse, passes }
 import ./worlds { World, pick }
 
@@ -98,7 +99,7 @@ fn damaged(value: Tree, edit rng: Rng) -> Tree {
   }
 }
 
-test "the JSON Schema takes just the values that check does" (seed: u32) {
+test "the JSON Schema and check take just the values that the master allows" (seed: u32) {
   var rng = random.new(seed)
   world = World.new(edit rng)
   master = world.master()
@@ -115,8 +116,9 @@ test "the JSON Schema takes just the values that check does" (seed: u32) {
       record = world.value(world.root(), stored, 2, edit rng)
       body = world.body(world.root(), record, view, stored, edit rng)
       for value in [record, body, damaged(body, edit rng)] {
-        expect is_valid(value, member(definitions, schema.root), definitions)
-          == passes(schema, value)
+        is_allowed = should_take(world, world.root(), view, value)
+        expect passes(schema, value) == is_allowed
+        expect is_valid(value, member(definitions, schema.root), definitions) == is_allowed
       }
     }
   }

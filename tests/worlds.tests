@@ -192,7 +192,7 @@ pub fn World.broken_rules(self, shape: Shape, value: Tree) -> List<(Text, Rule)>
   broken
 }
 
-fn holds(rule: Rule, record: Tree) -> Bool {
+pub fn holds(rule: Rule, record: Tree) -> Bool {
   match rule {
     :required(name) => count_present([name], record) == 1
     :needs(name, others) => record.get(name) is none or count_present(others, record) == others.size
@@ -216,6 +216,11 @@ fn count_present(names: [Text], record: Tree) -> Int {
   names.count(name => record.get(name) is not none)
 }
 
+pub fn is_left_out(member: Field, view: View) -> Bool {
+  (member.is_server_assigned and view is :creation | :update)
+    or (member.is_write_only and view == :response)
+}
+
 // Returns a body that goes with the full record `value` in a view. For an update, `stored` is what
 // was there before, or null. The server is taken to set its own fields to whatever `value` has.
 pub fn World.body(
@@ -236,8 +241,7 @@ pub fn World.body(
       @add_member(edit made, field(key, inner), value, view, stored, edit rng)
     }
     (:named(name), _) => for member in @objects[name].fields {
-      if member.is_server_assigned and view is :creation | :update { continue }
-      if member.is_write_only and view == :response { continue }
+      if is_left_out(member, view) { continue }
       @add_member(edit made, member, value, view, stored, edit rng)
     }
     else => return value
