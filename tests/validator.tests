@@ -2,10 +2,10 @@
 // read by a plain validator, which follows the standard for the keywords that the package writes.
 import json { Tree }
 import random { Rng }
-import schemaviews { View }
+import schemaviews { View, field }
 import ./expected { should_take }
 import ./helpers { parse, passes }
-import ./worlds { World, pick }
+import ./worlds { World, WorldObject, pick }
 
 fn is_valid(value: Tree, schema: Tree, definitions: Tree) -> Bool {
   :object(keywords) = schema else return schema == :bool(true)
@@ -121,5 +121,19 @@ test "the JSON Schema and check take just the values that the master allows" (se
         expect is_valid(value, member(definitions, schema.root), definitions) == is_allowed
       }
     }
+  }
+}
+
+test "a master takes just the defaults that a client could have sent at creation" (seed: u32) {
+  var rng = random.new(seed)
+  var world = World.new(edit rng)
+  record = world.value(world.root(), :null, 2, edit rng)
+  default = damaged(world.body(world.root(), record, :creation, :null, edit rng), edit rng)
+  member = field("it", world.root()).defaults_to(default)
+  world.objects["Holder"] = WorldObject { fields: [member], rules: [] }
+  if should_take(world, world.root(), :creation, default) {
+    _ = world.master()
+  } else {
+    expect world.master() fails :bad_default("Holder.it", _)
   }
 }

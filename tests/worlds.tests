@@ -6,6 +6,7 @@ import schemaviews {
   Field, Master, Rule, Scalar, Shape, Value, View, alias, boolean, choice, field, integer, list,
   map, named, number, object, text,
 }
+import ./expected { should_take }
 import ./helpers { parse }
 
 pub data WorldObject { fields: List<Field>, rules: List<Rule> }
@@ -49,7 +50,62 @@ pub fn World.new(edit rng: Rng) -> World {
     world.objects[type_name] = WorldObject { fields, rules }
   }
 
+  for _ in 0..rng.below(4) { world.try_default(pick(object_names, edit rng), edit rng) }
   world
+}
+
+// Gives a field of any shape a default, unless that would spoil it or another default.
+fn World.try_default(edit self, type_name: Str, edit rng: Rng) {
+  count = @objects[type_name].fields.size
+  if count == 0 { return }
+
+  at = rng.below(count)
+  shape = @objects[type_name].fields[at].shape
+  default = @body(shape, @value(shape, :null, 1, edit rng), :creation, :null, edit rng)
+  var changed = copy self
+  changed.objects[type_name].fields[at].default = default
+  if changed.has_good_defaults() { self = changed }
+}
+
+// A default may need other defaults, but one that needed itself would give no full record.
+fn World.has_good_defaults(self) -> Bool {
+  @objects.values().flat_map(each => each.fields).all(member => {
+    default = member.default else return true
+    should_take(self, member.shape, :creation, default)
+      and @filled_within(member.shape, default, max_nested_defaults - 1) is not none
+  })
+}
+
+const max_nested_defaults = 4
+
+// Puts in the default of each field that's missing, at any depth.
+pub fn World.with_defaults(self, shape: Shape, value: Tree) -> Tree {
+  @filled_within(shape, value, max_nested_defaults) else panic("the defaults nest too deeply")
+}
+
+fn World.filled_within(self, shape: Shape, value: Tree, levels: Int) -> Tree? {
+  if levels < 0 { return none }
+
+  var made = copy value
+  match (@resolve(shape), value) {
+    (:list(item, _), :list(items)) => {
+      made = :list([])
+      for each in items { _ = made.push(try @filled_within(item, each, levels)) }
+    }
+    (:map(inner), :object(members)) => for at, key in members.names {
+      _ = made.put(key, try @filled_within(inner, members.values[at], levels))
+    }
+    (:named(name), _) => for member in @objects[name].fields {
+      if value.get(member.name) is some(inner) {
+        _ = made.put(member.name, try @filled_within(member.shape, inner, levels))
+      } else if member.default is some(default) {
+        _ = made.put(member.name, try @filled_within(member.shape, default, levels - 1))
+      }
+    }
+    else => {}
+  }
+
+  made
 }
 
 fn random_shape(edit rng: Rng) -> Shape {
@@ -163,7 +219,7 @@ pub fn World.value(self, shape: Shape, like: Tree, depth: Int, edit rng: Rng) ->
     }
   }
 
-  made
+  @with_defaults(shape, made)
 }
 
 // Returns each rule that's broken anywhere in a full record, with the name of its type.
