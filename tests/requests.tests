@@ -1,0 +1,143 @@
+// Plays a server. It's sent random requests, and works forward from each to the full record.
+import json { Tree }
+import random { Rng }
+import schemaviews { Schema, Shape, View }
+import ./helpers { parse, passes }
+import ./worlds { World }
+
+// MergePatch, from section 2 of RFC 7396. It knows nothing of the master.
+fn merged(target: Tree, patch: Tree) -> Tree {
+  :object(members) = patch else return patch
+  var made = if target is :object(_) { copy target } else { json.from_members([]) }
+  for at, name in members.names {
+    if members.values[at] is :null {
+      _ = made.remove(name)
+    } else {
+      _ = made.put(name, merged(made.get(name) else :null, members.values[at]))
+    }
+  }
+
+  made
+}
+
+test "the model merges as RFC 7396 does" {
+  (target, patch, expected) = each(
+    (`{"a":"b","b":"c"}`, `{"a":null}`, `{"b":"c"}`),
+    (`{"a":{"b":"c"}}`, `{"a":{"b":"d","c":null}}`, `{"a":{"b":"d"}}`),
+    (`{"a":[{"b":"c"}]}`, `{"a":[1]}`, `{"a":[1]}`),
+    ("[1,2]", `{"a":{"b":{"c":null}}}`, `{"a":{"b":{}}}`),
+  )
+
+  expect merged(parse(target), parse(patch)).json() == expected
+}
+
+// Returns a body with no record in mind. Its values fit, but it may leave out or remove any field
+// that has no default, and may break any rule.
+fn random_body(world: World, shape: Shape, view: View, depth: Int, edit rng: Rng) -> Tree {
+  var made = json.from_members([])
+  match world.resolve(shape) {
+    :scalar(_) => return world.value(shape, :null, 0, edit rng)
+    :list(item, size) => {
+      count = max(if depth > 0 { rng.below(3) } else { 0 }, size.min else 0)
+      return :list(
+        List.filled_by(count, _ => random_body(world, item, :creation, depth - 1, edit rng))
+      )
+    }
+    :map(inner) => for key in ["k0", "k1"] {
+      if view == :update and rng.chance(0.2) {
+        _ = made.put(key, :null)
+      } else if depth > 0 and rng.chance(0.5) {
+        _ = made.put(key, random_body(world, inner, view, depth - 1, edit rng))
+      }
+    }
+    :named(name) => for member in world.objects[name].fields {
+      if member.is_server_assigned { continue }
+
+      send_chance = if view == :creation and member.is_required { 0.9 } else { 0.5 }
+      if view == :update and member.default is none and rng.chance(0.15) {
+        _ = made.put(member.name, :null)
+      } else if depth >= 0 and rng.chance(send_chance) {
+        _ = made.put(member.name, random_body(world, member.shape, view, depth - 1, edit rng))
+      }
+    }
+  }
+
+  made
+}
+
+// The server may set, keep or drop each of its own fields, though it drops none that's defaulted.
+fn assigned(world: World, shape: Shape, value: Tree, edit rng: Rng) -> Tree {
+  var made = copy value
+  match (world.resolve(shape), value) {
+    (:list(item, _), :list(items)) =>
+      made = :list(items.map(each => assigned(world, item, each, edit rng)))
+    (:map(inner), :object(members)) => for at, key in members.names {
+      _ = made.put(key, assigned(world, inner, members.values[at], edit rng))
+    }
+    (:named(name), _) => for member in world.objects[name].fields {
+      if member.is_server_assigned and rng.chance(0.6) {
+        _ = made.put(member.name, world.value(member.shape, :null, 1, edit rng))
+      } else if member.is_server_assigned and member.default is none and rng.chance(0.3) {
+        _ = made.remove(member.name)
+      } else if value.get(member.name) is some(inner) {
+        _ = made.put(member.name, assigned(world, member.shape, inner, edit rng))
+      }
+    }
+    else => {}
+  }
+
+  made
+}
+
+type Outcome = saved | refused | refused_later
+
+// Checks what a request's view promises about the record that the request leads to.
+fn judge(world: World, request: Schema, full: Schema, body: Tree, record: Tree) -> Outcome {
+  broken = world.broken_rules(world.root(), record)
+  expect passes(full, record) == broken.is_empty()
+  if not passes(request, body) {
+    expect not broken.is_empty()
+    return :refused
+  }
+
+  for (type_name, rule) in broken {
+    expect request.deferred.any(each => each.type_name == type_name and each.rule == rule)
+  }
+
+  if broken.is_empty() { :saved } else { :refused_later }
+}
+
+// Sends creations until one is saved, and then mostly updates. Returns how each request ended.
+fn serve(seed: u32) -> List<(View, Outcome)> {
+  var rng = random.new(seed)
+  world = World.new(edit rng)
+  master = world.master()
+  creation = master.derive(world.resource, :creation)
+  update = master.derive(world.resource, :update)
+  full = master.derive(world.resource, :record)
+
+  var stored = Tree.null, outcomes = List<(View, Outcome)>()
+  for _ in 0..30 {
+    view = if stored is :null or rng.chance(0.2) { View.creation } else { View.update }
+    body = random_body(world, world.root(), view, 2, edit rng)
+    sent = if view == :update { merged(stored, body) } else { body }
+    record = assigned(world, world.root(), world.with_defaults(world.root(), sent), edit rng)
+    outcome = judge(world, if view == :update { update } else { creation }, full, body, record)
+    if outcome == :saved { stored = record }
+    outcomes.push((view, outcome))
+  }
+
+  outcomes
+}
+
+test "a request is only refused for a broken rule, and can only break deferred ones" (seed: u32) {
+  _ = serve(seed)
+}
+
+test "random requests end in every way, so the test above isn't empty" {
+  var outcomes = List<(View, Outcome)>()
+  for seed in 0..200 { outcomes.append(serve(u32(seed))) }
+  for view in [View.creation, View.update] {
+    for outcome in Outcome.all { expect outcomes.count(each => each == (view, outcome)) >= 50 }
+  }
+}
