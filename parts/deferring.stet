@@ -116,22 +116,72 @@ fn Master.situations(self, resource: Str, view: View) -> Map<Text, List<Situatio
     if @is_path(resource, path) { result.has(path[path.size - 1]) }
   }
 
-  start = Occurrence { type_name: resource, situation: :shown(view) }
-  occurrences =
-    graph.reachable([start], outer => @body(outer.type_name).occurrences(outer.situation)).keys()
-  prove @is_closed(occurrences)
+  claim every place: Occurrence {
+    @can_hold(resource, view, place)
+      == (result.get(place.type_name) is some(listed) and listed.has(place.situation))
+  }
+
+  places = @places(resource, view)
+  prove @is_closed(places)
   prove every path: List<Text> {
     if @is_path(resource, path) {
-      any each in occurrences { each.type_name == path[path.size - 1] }
+      any each in places { each.type_name == path[path.size - 1] }
     }
   } by {
-    @path_is_covered(resource, path, occurrences)
+    @path_is_covered(resource, path, places)
   }
 
   var found = Map<Text, List<Situation>>()
-  for each in occurrences { found.get_or_insert(each.type_name, []).push(each.situation) }
+  for at, each in places {
+    invariant every place: Occurrence {
+      places[..at].has(place)
+        == (found.get(place.type_name) is some(listed) and listed.has(place.situation))
+    }
+
+    found.get_or_insert(each.type_name, []).push(each.situation)
+  }
 
   found
+}
+
+fn Master.places(self, resource: Str, view: View) -> List<Occurrence> {
+  claim any start in result { start.type_name == resource }
+  claim @is_closed(result)
+  claim every place: Occurrence { @can_hold(resource, view, place) == result.has(place) }
+
+  start = Occurrence { type_name: resource, situation: :shown(view) }
+  found = graph.reachable([start], outer => @inner_places(outer))
+  places = found.keys()
+  prove every outer in places {
+    every inner: Occurrence {
+      if @holds_directly(outer, inner) { found.has(inner) }
+    }
+  }
+
+  prove @has_all_inner(places)
+  prove @is_closed(places)
+  prove @is_search(resource, view, places)
+  proof @search_adds_none(resource, view, places, places.size)
+  prove every steps: Int {
+    every place: Occurrence {
+      if @holds_within(resource, view, place, steps) { places.has(place) }
+    }
+  } by {
+    @search_misses_none(resource, view, places, steps)
+  }
+
+  places
+}
+
+fn Master.inner_places(self, outer: Occurrence) -> List<Occurrence> {
+  claim every inner: Occurrence { result.has(inner) == @holds_directly(outer, inner) }
+  claim every type_name: Text {
+    if @types.get(outer.type_name) is some(body) and body.leads_to(type_name) {
+      any inner in result { inner.type_name == type_name }
+    }
+  }
+
+  @body(outer.type_name).occurrences(outer.situation)
 }
 
 fn Body.occurrences(self, situation: Situation) -> List<Occurrence> {
@@ -140,6 +190,8 @@ fn Body.occurrences(self, situation: Situation) -> List<Occurrence> {
       any inner in result { inner.type_name == type_name }
     }
   }
+
+  claim every inner: Occurrence { result.has(inner) == @holds(situation, inner) }
 
   match self {
     :alias(shape) => if shape.occurrence(situation) is some(inner) { [inner] } else { [] }
@@ -153,6 +205,8 @@ fn Shape.occurrence(self, situation: Situation) -> Occurrence? {
   claim every type_name: Text {
     if @leads_to(type_name) { result is some(inner) and inner.type_name == type_name }
   }
+
+  claim every inner: Occurrence { (result == inner) == @holds(situation, false, inner) }
 
   match self {
     :scalar(_) => none
