@@ -8,7 +8,7 @@ import json
 part parts/describing, parts/rules, parts/mistakes
 part parts/forms, parts/carrying, parts/deferring, parts/sharing
 part parts/writing, parts/checking
-part parts/promises, parts/meaning, parts/places
+part parts/promises, parts/meaning, parts/places, parts/verdicts
 
 // A description that has been checked. Every name in it refers to something.
 pub type Master { types: Map<Text, Body>, names: Map<Variant, Text> }
@@ -71,6 +71,13 @@ pub fn Master.derive(self, resource: Str, view: View) -> Schema fails UnknownRes
         @reports_all(path[path.size - 1], result.kept, result.deferred)
       }
     }
+  }
+
+  // A rule is only kept if it can be kept everywhere, and is only deferred for a reason that's
+  // true.
+  claim if succeeds {
+    (every each in result.kept { @is_rightly_kept(resource, view, each) })
+      and every each in result.deferred { @is_rightly_deferred(resource, view, each) }
   }
 
   if not @types.has(resource) { fail UnknownResource { name: resource } }

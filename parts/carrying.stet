@@ -66,6 +66,7 @@ fn Field.evidence(self, state: State, view: View) -> Evidence {
 // Returns the conflict that shows a breach, or none if the breach can't be seen or can't happen.
 fn Object.conflict_for(self, breach: [Fact], view: View) -> Conflict? {
   claim if result is some(conflict) { @is_safe_conflict(conflict, view) }
+  claim if @shows_all(breach, view) { (result is none) == @rules_out(breach) }
   claim every body: json.Tree {
     every record: json.Tree {
       if @goes_with(view, body, record) {
@@ -108,6 +109,7 @@ fn Object.conflict_for(self, breach: [Fact], view: View) -> Conflict? {
 fn Object.conflicts_for(self, rule: Rule, view: View) -> List<Conflict> {
   claim every conflict in result { @is_safe_conflict(conflict, view) }
   claim @is_fair(result, [rule], view)
+  claim if @shows_rule(rule, view) { result.is_empty() == @marks_imply(rule) }
   claim if @shows_rule(rule, view) and (view != :update or result.is_empty()) {
     @enforces(result, rule, view)
   }
@@ -119,6 +121,7 @@ fn Object.conflicts_for(self, rule: Rule, view: View) -> List<Conflict> {
 
   var found = List<Conflict>()
   for at, breach in breaches {
+    invariant if @shows_rule(rule, view) { found.is_empty() == @rules_out_all(breaches[..at]) }
     invariant if @shows_rule(rule, view) and (view != :update or found.is_empty()) {
       every body: json.Tree {
         every record: json.Tree {

@@ -41,12 +41,18 @@ fn Master.report(self, resource: Str, view: View) -> Report {
     }
   }
 
+  claim every each in result.kept { @is_rightly_kept(resource, view, each) }
+  claim every each in result.deferred { @is_rightly_deferred(resource, view, each) }
+
   found = @situations(resource, view)
   var report = Report {}
   for type_name, situations in found {
     invariant every done, _ in found {
       _rest.has(done) or @reports_all(done, report.kept, report.deferred)
     }
+
+    invariant every each in report.kept { @is_rightly_kept(resource, view, each) }
+    invariant every each in report.deferred { @is_rightly_deferred(resource, view, each) }
 
     if @body(type_name) is :object(described) { report.add(type_name, described, situations) }
   }
@@ -62,6 +68,20 @@ fn Report.add(edit self, type_name: Str, described: Object, situations: [Situati
     if described.has_rule(rule) { is_reported(type_name, rule, @kept, @deferred) }
   }
 
+  claim every each in @kept {
+    (old @kept).has(each)
+      or (each.type_name == type_name
+        and described.has_rule(each.rule)
+        and every situation in situations { described.can_keep(each.rule, situation) })
+  }
+
+  claim every each in @deferred {
+    (old @deferred).has(each)
+      or (each.type_name == type_name
+        and described.has_rule(each.rule)
+        and any situation in situations { described.is_reason(each.reason, each.rule, situation) })
+  }
+
   rules = described.all_rules()
   for rule in rules {
     match situations.filter_map(situation => described.deferral(rule, situation)).first() {
@@ -73,9 +93,7 @@ fn Report.add(edit self, type_name: Str, described: Object, situations: [Situati
 
 // Marking a field as required is a rule like any other.
 fn Object.all_rules(self) -> List<Rule> {
-  claim every rule: Rule {
-    if @has_rule(rule) { result.has(rule) }
-  }
+  claim every rule: Rule { result.has(rule) == @has_rule(rule) }
 
   marks = @fields.filter_map((name, member) => if member.is_required {
     Rule.required(name)
@@ -93,6 +111,9 @@ fn Object.deferral(self, rule: Rule, situation: Situation) -> Reason? {
       and @shows_rule(rule, view)
       and (view != :update or @enforces([], rule, view))
   }
+
+  claim (result is none) == @can_keep(rule, situation)
+  claim if result is some(reason) { @is_reason(reason, rule, situation) }
 
   view = situation.view() else return :hidden_parent
   names = rule.field_names()

@@ -58,6 +58,8 @@ fn is_zero(spelled: json.Number) -> Bool {
 }
 
 fn Rule.field_names(self) -> List<Text> {
+  claim every name: Text { result.has(name) == @mentions(name) }
+
   match self {
     :required(name) => [name]
     :needs(name, others) | :needs_when(name, _, others) => [name] + others
@@ -74,6 +76,10 @@ type State = present | absent | equal(Value)
 // as small as they can be, so that a view that lacks one field still keeps those about the others.
 fn Rule.breaches(self) -> List<List<Fact>> {
   claim every record: json.Tree { is_breached(result, record) == not @holds(record) }
+  claim every described: Object {
+    described.rules_out_all(result) == described.marks_imply(self)
+  }
+
   claim every breach in result {
     every fact in breach { @field_names().has(fact.name) }
   }
@@ -99,6 +105,12 @@ fn each_with(first: Fact, names: [Text], state: State) -> List<List<Fact>> {
       == (first.holds(record) and any name in names { Fact { name, state }.holds(record) })
   }
 
+  claim every described: Object {
+    described.rules_out_all(result)
+      == (described.rules_out_fact(first.name, first.state)
+        or every name in names { described.rules_out_fact(name, state) })
+  }
+
   names.map(name => [first, Fact { name, state }])
 }
 
@@ -106,6 +118,10 @@ fn each_with(first: Fact, names: [Text], state: State) -> List<List<Fact>> {
 fn pairs(names: [Text], earlier: State, later: State) -> List<List<Fact>> {
   claim every record: json.Tree {
     is_breached(result, record) == has_pair(record, names, earlier, later, names.size)
+  }
+
+  claim every described: Object {
+    described.rules_out_all(result) == described.rules_out_pairs(names, earlier, later, names.size)
   }
 
   claim every breach in result {
@@ -116,6 +132,10 @@ fn pairs(names: [Text], earlier: State, later: State) -> List<List<Fact>> {
   for at, name in names {
     invariant every record: json.Tree {
       is_breached(found, record) == has_pair(record, names, earlier, later, at)
+    }
+
+    invariant every described: Object {
+      described.rules_out_all(found) == described.rules_out_pairs(names, earlier, later, at)
     }
 
     found.append(each_with(Fact { name, state: earlier }, names[at + 1..], later))

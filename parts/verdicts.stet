@@ -1,0 +1,129 @@
+// When a rule may be kept, and when it may be deferred. It's only here for the proofs.
+part of schemaviews
+
+// Whether the rule is one of the type's, and can be kept wherever the view has that type.
+spec fn Master.is_rightly_kept(self, resource: Str, view: View, kept: Kept) -> Bool {
+  some(:object(described)) = @types.get(kept.type_name) else return false
+  described.has_rule(kept.rule) and every situation: Situation {
+    if @can_hold(resource, view, Occurrence { type_name: kept.type_name, situation }) {
+      described.can_keep(kept.rule, situation)
+    }
+  }
+}
+
+// Whether the rule is one of the type's, and its reason is true somewhere in the view.
+spec fn Master.is_rightly_deferred(self, resource: Str, view: View, deferred: Deferred) -> Bool {
+  some(:object(described)) = @types.get(deferred.type_name) else return false
+  described.has_rule(deferred.rule) and any situation: Situation {
+    @can_hold(resource, view, Occurrence { type_name: deferred.type_name, situation })
+      and described.is_reason(deferred.reason, deferred.rule, situation)
+  }
+}
+
+spec fn Object.can_keep(self, rule: Rule, situation: Situation) -> Bool {
+  view_of(situation) is some(view)
+    and @shows_rule(rule, view)
+    and (view != :update or @marks_imply(rule))
+    and (situation != :maybe_new or not @needs_client(rule))
+}
+
+spec fn Object.is_reason(self, reason: Reason, rule: Rule, situation: Situation) -> Bool {
+  match reason {
+    :hidden_parent => situation == :hidden
+    :hidden_field(name) => rule.mentions(name)
+      and @fields.get(name) is some(member)
+      and view_of(situation) is some(view)
+      and is_off_limits(member, view)
+    :stored_value => view_of(situation) == :update and not @marks_imply(rule)
+    :new_object => situation == :maybe_new and @needs_client(rule)
+  }
+}
+
+spec fn Rule.mentions(self, name: Text) -> Bool {
+  match self {
+    :required(first) => first == name
+    :needs(first, others) | :needs_when(first, _, others) => first == name or others.has(name)
+    :together(names) | :at_least_one(names) | :at_most_one(names) | :exactly_one(names) =>
+      names.has(name)
+  }
+}
+
+// Whether the rule names a required field that no default fills in.
+spec fn Object.needs_client(self, rule: Rule) -> Bool {
+  any name, member in @fields {
+    rule.mentions(name) and member.is_required and member.default is none
+  }
+}
+
+// Whether the rule holds of any record that has its required and defaulted fields.
+spec fn Object.marks_imply(self, rule: Rule) -> Bool {
+  match rule {
+    :required(name) => @is_sure(name)
+    :needs(_, others) | :needs_when(_, _, others) => every name in others { @is_sure(name) }
+    :together(names) => names.size <= 1 or every name in names { @is_sure(name) }
+    :at_least_one(names) => any name in names { @is_sure(name) }
+    :at_most_one(names) => names.size <= 1
+    :exactly_one(names) => names.size == 1 and @is_sure(names[0])
+  }
+}
+
+spec fn Object.is_sure(self, name: Str) -> Bool {
+  @fields.get(name) is some(member) and member.is_sure()
+}
+
+spec fn Object.rules_out_fact(self, name: Str, state: State) -> Bool {
+  state == :absent and @is_sure(name)
+}
+
+spec fn Object.rules_out(self, breach: [Fact]) -> Bool {
+  any fact in breach { @rules_out_fact(fact.name, fact.state) }
+}
+
+spec fn Object.rules_out_all(self, breaches: [List<Fact>]) -> Bool {
+  every breach in breaches { @rules_out(breach) }
+}
+
+spec fn Object.rules_out_pairs(
+  self,
+  names: [Text],
+  earlier: State,
+  later: State,
+  before: Int,
+) -> Bool {
+  every i in 0..min(before, names.size) {
+    @rules_out_fact(names[i], earlier)
+      or every j in i + 1..names.size { @rules_out_fact(names[j], later) }
+  }
+}
+
+// Only an update defers a rule of a master that hides nothing. So the full record never does.
+pub proof fn nothing_hidden_defers_nothing(master: Master, resource: Str, view: View) {
+  require view != :update, master.hides_nothing(view)
+  claim if master.derive(resource, view) returns schema { schema.deferred.is_empty() }
+
+  prove every steps: Int {
+    every place: Occurrence {
+      if master.holds_within(resource, view, place, steps) { place.situation == :shown(view) }
+    }
+  } by {
+    master.all_is_shown(resource, view, steps)
+  }
+}
+
+spec fn Master.hides_nothing(self, view: View) -> Bool {
+  every _, body in @types {
+    if body is :object(described) {
+      every _, member in described.fields { not is_off_limits(member, view) }
+    }
+  }
+}
+
+proof fn Master.all_is_shown(self, resource: Str, view: View, steps: Int) {
+  require view != :update, @hides_nothing(view)
+  decreases steps
+  claim every place: Occurrence {
+    if @holds_within(resource, view, place, steps) { place.situation == :shown(view) }
+  }
+
+  if steps > 0 { @all_is_shown(resource, view, steps - 1) }
+}
