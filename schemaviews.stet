@@ -11,7 +11,7 @@ part parts/writing, parts/checking
 part parts/promises, parts/meaning, parts/places, parts/verdicts
 
 // A description that has been checked. Every name in it refers to something.
-pub type Master { types: Map<Text, Body>, names: Map<Variant, Text> }
+pub type Master { types: Map<Text, Body>, names: Names }
 
 type Body = object(Object) | alias(Shape)
 
@@ -89,11 +89,11 @@ pub fn Master.derive(self, resource: Str, view: View) -> Schema fails UnknownRes
     invariant every earlier in 0..at { view.leads_to(variants[earlier].view) }
     invariant every _, definition in definitions { @is_safe(definition, view) }
 
-    definitions[@name_of(variant)] = @define(variant)
+    definitions[name_of(variant, @names)] = @define(variant)
   }
 
   Report { kept, deferred } = @report(resource, view)
-  Schema { root: @name_of(start), definitions, kept, deferred }
+  Schema { root: name_of(start, @names), definitions, kept, deferred }
 }
 
 pub data UnknownResource { name: Text }
@@ -106,14 +106,10 @@ fn Master.body(self, type_name: Str) -> read Body {
   @types.get(type_name) else panic("a master's names were checked when it was made")
 }
 
-fn Master.name_of(self, variant: Variant) -> Str {
-  @names.get(variant) else panic("each of a master's types is named in every view")
-}
-
 fn Master.define(self, variant: Variant) -> Definition {
   claim @is_safe(result, variant.view)
 
-  content = @body(variant.type_name).content(variant.view, inner => @name_of(inner))
+  content = @body(variant.type_name).content(variant.view, @names)
   Definition { type_name: variant.type_name, content }
 }
 

@@ -25,6 +25,12 @@ fn View.inside_list(self) -> View {
 // A master type, as one view sees it.
 data Variant { type_name: Text, view: View }
 
+type Names = Map<Variant, Text>
+
+fn name_of(variant: Variant, names: Names) -> Str {
+  names.get(variant) else panic("each of a master's types is named in every view")
+}
+
 // A named type of a derived schema, and the master type that it comes from.
 pub data Definition { type_name: Text, content: Content }
 
@@ -43,14 +49,14 @@ pub data ObjectForm { properties: List<Property>, conflicts: List<Conflict> }
 
 pub data Property { name: Text, form: Form, is_required: Bool, default: json.Tree? }
 
-fn Body.content(self, view: View, name_of: fn(Variant) -> Text) -> Content {
+fn Body.content(self, view: View, names: Names) -> Content {
   match self {
-    :alias(shape) => :alias(shape.form(view, name_of))
-    :object(described) => :object(described.form(view, name_of))
+    :alias(shape) => :alias(shape.form(view, names))
+    :object(described) => :object(described.form(view, names))
   }
 }
 
-fn Object.form(self, view: View, name_of: fn(Variant) -> Text) -> ObjectForm {
+fn Object.form(self, view: View, names: Names) -> ObjectForm {
   claim @is_safe_form(result, view)
   claim result.conflicts == @conflicts(view)
   claim every name, member in @fields {
@@ -59,14 +65,14 @@ fn Object.form(self, view: View, name_of: fn(Variant) -> Text) -> ObjectForm {
 
   var properties = List<Property>()
   for name, member in @fields {
-    if view.shows(member) { properties.push(member.property(name, view, name_of)) }
+    if view.shows(member) { properties.push(member.property(name, view, names)) }
   }
 
   ObjectForm { properties, conflicts: @conflicts(view) }
 }
 
-fn Field.property(self, name: Str, view: View, name_of: fn(Variant) -> Text) -> Property {
-  form = @shape.form(view, name_of)
+fn Field.property(self, name: Str, view: View, names: Names) -> Property {
+  form = @shape.form(view, names)
   Property {
     name,
     form: if view == :update and not @is_in_every_record() { :removable(form) } else { form },
@@ -82,15 +88,15 @@ fn Field.property(self, name: Str, view: View, name_of: fn(Variant) -> Text) -> 
   }
 }
 
-fn Shape.form(self, view: View, name_of: fn(Variant) -> Text) -> Form {
+fn Shape.form(self, view: View, names: Names) -> Form {
   match self {
     :scalar(scalar) => :scalar(scalar)
-    :list(item, size) => :list(item.form(view.inside_list(), name_of), size)
+    :list(item, size) => :list(item.form(view.inside_list(), names), size)
     :map(value) => {
-      form = value.form(view, name_of)
+      form = value.form(view, names)
       :map(if view == :update { :removable(form) } else { form })
     }
-    :named(type_name) => :reference(name_of(Variant { type_name, view }))
+    :named(type_name) => :reference(name_of(Variant { type_name, view }, names))
   }
 }
 

@@ -101,14 +101,14 @@ fn Master.check_values(self) {
   var definitions = Map<Text, Definition>()
   for type_name, _ in @types {
     variant = Variant { type_name, view: :creation }
-    definitions[@name_of(variant)] = @define(variant)
+    definitions[name_of(variant, @names)] = @define(variant)
   }
 
   for type_name, body in @types {
     :object(described) = body else continue
     for _, member in described.fields {
       value = member.default else continue
-      form = member.shape.form(:creation, variant => @name_of(variant))
+      form = member.shape.form(:creation, @names)
       check_value(value, form, definitions) catch why {
         fail Mistake.bad_default("{type_name}.{member.name}", why)
       }
@@ -116,7 +116,7 @@ fn Master.check_values(self) {
 
     for rule in described.rules {
       :needs_when(name, value, _) = rule else continue
-      form = described.field(name).shape.form(:creation, variant => @name_of(variant))
+      form = described.field(name).shape.form(:creation, @names)
       check_value(value.tree(), form, definitions) catch why {
         fail Mistake.bad_rule_value("{type_name}.{name}", why)
       }

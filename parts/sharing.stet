@@ -5,9 +5,9 @@ part of schemaviews
 data Comparison { type_name: Text, left: View, right: View }
 
 // Gives two variants the same name exactly when they're of one type, and don't differ.
-fn name_variants(types: Map<Text, Body>, separator: Str) -> Map<Variant, Text> {
+fn name_variants(types: Map<Text, Body>, separator: Str) -> Names {
   differences = find_differences(types)
-  var names = Map<Variant, Text>(), taken = Set<Text>()
+  var names = Names(), taken = Set<Text>()
   for type_name, _ in types {
     for view in View.all {
       twin = View.all.first_where(other => {
@@ -26,9 +26,14 @@ fn name_variants(types: Map<Text, Body>, separator: Str) -> Map<Variant, Text> {
 // Two views of a type differ if their own contents do, or if they refer to types that differ. The
 // search starts from the first kind and works outward, so a cycle is no difference by itself.
 fn find_differences(types: Map<Text, Body>) -> Set<Comparison> {
+  var plain_names = Names()
+  for type_name, _ in types {
+    for view in View.all { plain_names[Variant { type_name, view }] = type_name }
+  }
+
   var direct = List<Comparison>(), referrers = Map<Comparison, List<Comparison>>()
   for type_name, body in types {
-    contents = View.all.map(view => body.content(view, variant => variant.type_name))
+    contents = View.all.map(view => body.content(view, plain_names))
     references = View.all.map(view => body.references(view))
     for i, left in View.all {
       for j, right in View.all {
