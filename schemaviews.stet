@@ -8,7 +8,7 @@ import json
 part parts/describing, parts/rules, parts/mistakes
 part parts/forms, parts/carrying, parts/deferring, parts/sharing
 part parts/writing, parts/checking
-part parts/promises, parts/meaning, parts/places, parts/verdicts
+part parts/promises, parts/meaning, parts/places, parts/verdicts, parts/definitions
 
 // A description that has been checked. Every name in it refers to something.
 pub type Master { types: Map<Text, Body>, names: Names }
@@ -59,6 +59,15 @@ pub type Schema {
 pub fn Master.derive(self, resource: Str, view: View) -> Schema fails UnknownResource {
   claim fails == not @types.has(resource)
 
+  // The root is defined, and so is each name that a definition refers to.
+  claim if succeeds {
+    result.definitions.has(result.root) and every _, definition in result.definitions {
+      every name: Text {
+        if definition.content.refers_to(name) { result.definitions.has(name) }
+      }
+    }
+  }
+
   // No response mentions a write-only field, and no request a server-assigned one, at any depth.
   claim if succeeds {
     every _, definition in result.definitions { @is_safe(definition, view) }
@@ -83,17 +92,57 @@ pub fn Master.derive(self, resource: Str, view: View) -> Schema fails UnknownRes
   if not @types.has(resource) { fail UnknownResource { name: resource } }
 
   start = Variant { type_name: resource, view }
-  variants = graph.reachable([start], each => @body(each.type_name).references(each.view)).keys()
+  definitions = @definitions(@variants(start), view)
+  Report { kept, deferred } = @report(resource, view)
+  Schema { root: name_of(start, @names), definitions, kept, deferred }
+}
+
+// Returns `start`, and all that it refers to at any depth.
+fn Master.variants(self, start: Variant) -> List<Variant> {
+  claim result.has(start) and @has_all_referred(result)
+  claim every variant in result { start.view.leads_to(variant.view) }
+
+  found = graph.reachable([start], outer => @references(outer))
+  variants = found.keys()
+  prove every outer in variants {
+    every inner: Variant {
+      if @refers_to(outer, inner) { found.has(inner) }
+    }
+  }
+
+  proof views_lead_on(start, variants, variants.size)
+  variants
+}
+
+fn Master.references(self, outer: Variant) -> List<Variant> {
+  claim every inner: Variant { result.has(inner) == @refers_to(outer, inner) }
+  claim every inner in result { outer.view.leads_to(inner.view) }
+
+  @body(outer.type_name).references(outer.view)
+}
+
+fn Master.definitions(self, variants: [Variant], view: View) -> Map<Text, Definition> {
+  proved require @has_all_referred(variants)
+  proved require every variant in variants { view.leads_to(variant.view) }
+  claim every variant in variants { @names.get(variant) is some(name) and result.has(name) }
+  claim every _, definition in result {
+    @is_safe(definition, view) and @stays_within(definition, variants)
+  }
+
   var definitions = Map<Text, Definition>()
   for at, variant in variants {
-    invariant every earlier in 0..at { view.leads_to(variants[earlier].view) }
-    invariant every _, definition in definitions { @is_safe(definition, view) }
+    invariant every done in variants[..at] {
+      @names.get(done) is some(name) and definitions.has(name)
+    }
+
+    invariant every _, definition in definitions {
+      @is_safe(definition, view) and @stays_within(definition, variants)
+    }
 
     definitions[name_of(variant, @names)] = @define(variant)
   }
 
-  Report { kept, deferred } = @report(resource, view)
-  Schema { root: name_of(start, @names), definitions, kept, deferred }
+  definitions
 }
 
 pub data UnknownResource { name: Text }
@@ -108,6 +157,12 @@ fn Master.body(self, type_name: Str) -> read Body {
 
 fn Master.define(self, variant: Variant) -> Definition {
   claim @is_safe(result, variant.view)
+  claim @defines(variant, result)
+  claim every name: Text {
+    if result.content.refers_to(name) {
+      any inner: Variant { @refers_to(variant, inner) and @names.get(inner) == name }
+    }
+  }
 
   content = @body(variant.type_name).content(variant.view, @names)
   Definition { type_name: variant.type_name, content }

@@ -59,9 +59,7 @@ fn Body.content(self, view: View, names: Names) -> Content {
 fn Object.form(self, view: View, names: Names) -> ObjectForm {
   claim @is_safe_form(result, view)
   claim result.conflicts == @conflicts(view)
-  claim every name, member in @fields {
-    is_off_limits(member, view) or any property in result.properties { property.name == name }
-  }
+  claim @has_properties(result, view, names) and @has_conflicts(result, view)
 
   var properties = List<Property>()
   for name, member in @fields {
@@ -89,6 +87,8 @@ fn Field.property(self, name: Str, view: View, names: Names) -> Property {
 }
 
 fn Shape.form(self, view: View, names: Names) -> Form {
+  claim @has_form(result, view, names)
+
   match self {
     :scalar(scalar) => :scalar(scalar)
     :list(item, size) => :list(item.form(view.inside_list(), names), size)
@@ -103,6 +103,7 @@ fn Shape.form(self, view: View, names: Names) -> Form {
 // Returns the variants that this type's form refers to, in order.
 fn Body.references(self, view: View) -> List<Variant> {
   claim every variant in result { view.leads_to(variant.view) }
+  claim every inner: Variant { result.has(inner) == @refers_to(view, inner) }
 
   match self {
     :alias(shape) => if shape.reference(view) is some(variant) { [variant] } else { [] }
@@ -114,6 +115,7 @@ fn Body.references(self, view: View) -> List<Variant> {
 
 fn Shape.reference(self, view: View) -> Variant? {
   claim if result is some(variant) { view.leads_to(variant.view) }
+  claim every inner: Variant { (result == inner) == @refers_to(view, inner) }
 
   match self {
     :scalar(_) => none

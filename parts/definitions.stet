@@ -1,0 +1,137 @@
+// What a view's definitions have to be. It's only here for the proofs.
+part of schemaviews
+
+spec fn Master.defines(self, variant: Variant, definition: Definition) -> Bool {
+  definition.type_name == variant.type_name
+    and match (@types.get(variant.type_name), definition.content) {
+      (some(:alias(shape)), :alias(form)) => shape.has_form(form, variant.view, @names)
+      (some(:object(described)), :object(form)) => described.has_properties(
+        form, variant.view, @names,
+      ) and described.has_conflicts(form, variant.view)
+      else => false
+    }
+}
+
+// Whether the form has a property for each field that isn't off limits, and no other.
+spec fn Object.has_properties(self, form: ObjectForm, view: View, names: Names) -> Bool {
+  (every name, member in @fields {
+    is_off_limits(member, view) or any property in form.properties { property.name == name }
+  })
+    and every property in form.properties {
+      @fields.get(property.name) is some(member)
+        and not is_off_limits(member, view)
+        and member.has_property(property, view, names)
+    }
+}
+
+spec fn Object.has_conflicts(self, form: ObjectForm, view: View) -> Bool {
+  @is_fair(form.conflicts, @rules, view) and every rule in @rules {
+    if @shows_rule(rule, view) and view != :update { @enforces(form.conflicts, rule, view) }
+  }
+}
+
+// This follows the table of marks in README.md.
+spec fn Field.has_property(self, property: Property, view: View, names: Names) -> Bool {
+  if view == :creation {
+    property.is_required == (@is_required and @default is none)
+      and identical(property.default, @default)
+      and @shape.has_form(property.form, view, names)
+  } else if view == :update and not @is_sure() {
+    not property.is_required
+      and property.default is none
+      and property.form is :removable(form)
+      and @shape.has_form(form, view, names)
+  } else {
+    property.is_required == (view != :update and @is_sure())
+      and property.default is none
+      and @shape.has_form(property.form, view, names)
+  }
+}
+
+spec fn Shape.has_form(self, form: Form, view: View, names: Names) -> Bool {
+  match self {
+    :scalar(scalar) => form is :scalar(same) and identical(same, scalar)
+    :list(item, size) => form is :list(inner, same)
+      and same == size
+      and item.has_form(inner, if view == :update { :creation } else { view }, names)
+    :map(value) => if view == :update {
+      form is :map(:removable(inner)) and value.has_form(inner, view, names)
+    } else {
+      form is :map(inner) and value.has_form(inner, view, names)
+    }
+    :named(type_name) => form is :reference(name) and names.get(Variant { type_name, view }) == name
+  }
+}
+
+// What the definitions refer to
+
+// The name of the definition that a form leads to, through any lists and maps.
+spec fn Form.target(self) -> Text? {
+  match self {
+    :scalar(_) => none
+    :list(inner, _) | :map(inner) | :removable(inner) => inner.target()
+    :reference(name) => name
+  }
+}
+
+spec fn Content.refers_to(self, name: Text) -> Bool {
+  match self {
+    :alias(form) => form.target() == name
+    :object(form) => any property in form.properties { property.form.target() == name }
+  }
+}
+
+spec fn Shape.refers_to(self, view: View, inner: Variant) -> Bool {
+  @leads_to(inner.type_name)
+    and inner.view == if view == :update and @has_list() { :creation } else { view }
+}
+
+spec fn Body.refers_to(self, view: View, inner: Variant) -> Bool {
+  match self {
+    :alias(shape) => shape.refers_to(view, inner)
+    :object(described) => any _, member in described.fields {
+      not is_off_limits(member, view) and member.shape.refers_to(view, inner)
+    }
+  }
+}
+
+spec fn Master.refers_to(self, outer: Variant, inner: Variant) -> Bool {
+  opaque
+  @types.get(outer.type_name) is some(body) and body.refers_to(outer.view, inner)
+}
+
+spec fn Master.has_all_referred(self, variants: [Variant]) -> Bool {
+  every outer in variants {
+    every inner: Variant {
+      if @refers_to(outer, inner) { variants.has(inner) }
+    }
+  }
+}
+
+// Whether each name that the definition refers to is the name of one of these variants.
+spec fn Master.stays_within(self, definition: Definition, variants: [Variant]) -> Bool {
+  every name: Text {
+    if definition.content.refers_to(name) {
+      any variant in variants { @names.get(variant) == name }
+    }
+  }
+}
+
+proof fn views_lead_on(start: Variant, variants: [Variant], count: Int) {
+  require 0 <= count <= variants.size
+  require every at, variant in variants {
+    variant == start or any earlier in 0..at { variants[earlier].view.leads_to(variant.view) }
+  }
+
+  decreases count
+  claim every at in 0..count { start.view.leads_to(variants[at].view) }
+
+  if count > 0 { views_lead_on(start, variants, count - 1) }
+}
+
+proof fn Shape.target_is_referred(self, form: Form, view: View, names: Names) {
+  about @has_form(form, view, names)
+  claim if @has_form(form, view, names) and form.target() is some(name) {
+    any inner: Variant { @refers_to(view, inner) and names.get(inner) == name }
+  }
+}
