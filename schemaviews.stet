@@ -68,6 +68,15 @@ pub fn Master.derive(self, resource: Str, view: View) -> Schema fails UnknownRes
     }
   }
 
+  // Wherever the view shows a type, the name that leads there has that type's definition.
+  claim if succeeds {
+    @names.get(Variant { type_name: resource, view }) == result.root and every place: Occurrence {
+      if @can_hold(resource, view, place) and view_of(place.situation) is some(seen_as) {
+        @is_defined(Variant { type_name: place.type_name, view: seen_as }, result.definitions)
+      }
+    }
+  }
+
   // No response mentions a write-only field, and no request a server-assigned one, at any depth.
   claim if succeeds {
     every _, definition in result.definitions { @is_safe(definition, view) }
@@ -92,7 +101,12 @@ pub fn Master.derive(self, resource: Str, view: View) -> Schema fails UnknownRes
   if not @types.has(resource) { fail UnknownResource { name: resource } }
 
   start = Variant { type_name: resource, view }
-  definitions = @definitions(@variants(start), view)
+  variants = @variants(start)
+  prove every steps: Int { @has_all_shown(resource, view, variants, steps) } by {
+    @places_are_referred(resource, view, variants, steps)
+  }
+
+  definitions = @definitions(variants, view)
   Report { kept, deferred } = @report(resource, view)
   Schema { root: name_of(start, @names), definitions, kept, deferred }
 }
@@ -124,22 +138,25 @@ fn Master.references(self, outer: Variant) -> List<Variant> {
 fn Master.definitions(self, variants: [Variant], view: View) -> Map<Text, Definition> {
   proved require @has_all_referred(variants)
   proved require every variant in variants { view.leads_to(variant.view) }
-  claim every variant in variants { @names.get(variant) is some(name) and result.has(name) }
+  claim every variant in variants { @is_defined(variant, result) }
   claim every _, definition in result {
     @is_safe(definition, view) and @stays_within(definition, variants)
   }
 
   var definitions = Map<Text, Definition>()
   for at, variant in variants {
-    invariant every done in variants[..at] {
-      @names.get(done) is some(name) and definitions.has(name)
-    }
-
+    invariant every done in variants[..at] { @is_defined(done, definitions) }
     invariant every _, definition in definitions {
       @is_safe(definition, view) and @stays_within(definition, variants)
     }
 
-    definitions[name_of(variant, @names)] = @define(variant)
+    // An update can reach one name twice. Sharing isn't proved, so this checks that it was right.
+    name = name_of(variant, @names)
+    definition = @define(variant)
+    match definitions.get(name) {
+      some(shared) => if shared != definition { panic("only views that agree share a name") }
+      none => definitions[name] = definition
+    }
   }
 
   definitions

@@ -1,7 +1,16 @@
 // What a view's definitions have to be. It's only here for the proofs.
 part of schemaviews
 
+// Whether the variant's name has its definition, or an equal one from a view that shares the name.
+spec fn Master.is_defined(self, variant: Variant, definitions: Map<Text, Definition>) -> Bool {
+  @names.get(variant) is some(name)
+    and definitions.get(name) is some(found)
+    and (@defines(variant, found)
+      or any own: Definition { @defines(variant, own) and found == own })
+}
+
 spec fn Master.defines(self, variant: Variant, definition: Definition) -> Bool {
+  opaque
   definition.type_name == variant.type_name
     and match (@types.get(variant.type_name), definition.content) {
       (some(:alias(shape)), :alias(form)) => shape.has_form(form, variant.view, @names)
@@ -133,5 +142,45 @@ proof fn Shape.target_is_referred(self, form: Form, view: View, names: Names) {
   about @has_form(form, view, names)
   claim if @has_form(form, view, names) and form.target() is some(name) {
     any inner: Variant { @refers_to(view, inner) and names.get(inner) == name }
+  }
+}
+
+spec fn Master.has_all_shown(
+  self,
+  resource: Str,
+  view: View,
+  variants: [Variant],
+  steps: Int,
+) -> Bool {
+  every place: Occurrence {
+    if @holds_within(resource, view, place, steps) and view_of(place.situation) is some(seen_as) {
+      variants.has(Variant { type_name: place.type_name, view: seen_as })
+    }
+  }
+}
+
+// Following references leads to every place that isn't hidden, in the view that it's seen in.
+proof fn Master.places_are_referred(
+  self,
+  resource: Str,
+  view: View,
+  variants: [Variant],
+  steps: Int,
+) {
+  require @has_all_referred(variants), variants.has(Variant { type_name: resource, view })
+  decreases steps
+  claim @has_all_shown(resource, view, variants, steps)
+
+  if steps > 0 { @places_are_referred(resource, view, variants, steps - 1) }
+}
+
+proof fn Master.shown_place_is_referred(self, outer: Occurrence, inner: Occurrence) {
+  about @holds_directly(outer, inner)
+  claim if @holds_directly(outer, inner) and view_of(inner.situation) is some(inner_view) {
+    view_of(outer.situation) is some(outer_view)
+      and @refers_to(
+        Variant { type_name: outer.type_name, view: outer_view },
+        Variant { type_name: inner.type_name, view: inner_view },
+      )
   }
 }
