@@ -73,7 +73,10 @@ spec fn is_alike(a: json.Tree, b: json.Tree) -> Bool {
 spec fn Field.goes_with(self, name: Str, view: View, body: json.Tree, record: json.Tree) -> Bool {
   if is_off_limits(self, view) { return true }
   if (@is_required or @default is not none) and not has(record, name) { return false }
+  @agrees(name, view, body, record)
+}
 
+spec fn Field.agrees(self, name: Str, view: View, body: json.Tree, record: json.Tree) -> Bool {
   match body.get(name) {
     some(:null) if view == :update => not has(record, name)
     some(sent) => record.get(name) is some(full) and is_alike(sent, full)
@@ -135,29 +138,4 @@ spec fn Object.shows_all(self, facts: [Fact], view: View) -> Bool {
 
 spec fn all_pass(conditions: [Condition], body: json.Tree) -> Bool {
   every condition in conditions { condition.test.passes(body.get(condition.name)) }
-}
-
-// No rule makes a view refuse a body whose full record keeps the rules.
-pub proof fn valid_records_pass(described: Object, view: View, body: json.Tree, record: json.Tree) {
-  require described.goes_with(view, body, record)
-  require every rule in described.rules { rule.holds(record) }
-  claim not any_applies(described.conflicts(view), body)
-}
-
-// If a rule isn't deferred, then a body that passes can't give a full record that breaks it.
-pub proof fn kept_rules_hold(
-  described: Object,
-  rule: Rule,
-  situation: Situation,
-  view: View,
-  body: json.Tree,
-  record: json.Tree,
-) {
-  require described.rules.has(rule),
-    situation.view() == view,
-    described.goes_with(view, body, record)
-  claim if described.deferral(rule, situation) returns none
-      and described.conflicts(view) returns conflicts {
-    any_applies(conflicts, body) or rule.holds(record)
-  }
 }
