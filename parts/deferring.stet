@@ -143,7 +143,6 @@ fn Master.situations(self, resource: Str, view: View) -> Map<Text, List<Situatio
   }
 
   places = @places(resource, view)
-  prove @is_closed(places)
   prove every path: List<Text> {
     if @is_path(resource, path) {
       any each in places { each.type_name == path[path.size - 1] }

@@ -26,7 +26,6 @@ pub proof fn kept_rules_hold(
     if schema.kept.has(Kept { type_name: place.type_name, rule })
         and master.types.get(place.type_name) is some(:object(described))
         and view_of(place.situation) is some(seen_as) {
-      prove described.has_rule(rule) and described.can_keep(rule, place.situation)
       master.place_has_outline(schema, place, seen_as)
       if master.form_in(schema, place) is some(form)
           and form.takes(body, seen_as)
@@ -139,7 +138,6 @@ proof fn Object.equal_form_has_outline(self, form: ObjectForm, own: ObjectForm, 
   require @has_outline(own, view), form == own
   claim @has_outline(form, view)
 
-  prove identical(form.conflicts, own.conflicts)
   prove every at in 0..own.properties.size {
     form.properties[at].name == own.properties[at].name
       and form.properties[at].is_required == own.properties[at].is_required
@@ -191,6 +189,4 @@ proof fn Object.outline_takes(
   require view_of(situation) == view, @is_valid(record), @gives(situation, body, record)
   require @has_outline(form, view)
   claim form.takes(body, view)
-
-  prove @goes_with(view, body, record)
 }
