@@ -20,6 +20,13 @@ data Object { fields: Map<Text, Field>, rules: List<Rule> }
 // Checks a description. Its types may come in any order, and may refer to each other in cycles.
 // `separator` goes between a type's name and a view's suffix, as in "User-Create".
 pub fn Master.new(types: [NamedType], separator: Str = "") -> Master fails Mistake {
+  // The master is just what was described, so what's proved of it is proved of the description.
+  claim if succeeds {
+    result.types.size == types.size and every each in types {
+      result.types.get(each.name) is some(body) and body.is_made_from(each.draft)
+    }
+  }
+
   var bodies = Map<Text, Body>()
   for named_type in types {
     if bodies.has(named_type.name) { fail Mistake.repeated_type(named_type.name) }
@@ -33,6 +40,8 @@ pub fn Master.new(types: [NamedType], separator: Str = "") -> Master fails Mista
 }
 
 fn NamedType.body(self) -> Body fails Mistake {
+  claim if succeeds { result.is_made_from(@draft) }
+
   match @draft {
     :alias(shape) => :alias(shape)
     :object(listed, rules) => {

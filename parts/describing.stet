@@ -28,16 +28,30 @@ pub data Field {
 pub fn field(name: Str, take shape: Shape) -> Field { Field { name, shape } }
 
 // Clients can't send this field.
-pub fn Field.server_assigned(take self) -> Field { Field { ..self, is_server_assigned: true } }
+pub fn Field.server_assigned(take self) -> Field {
+  claim result.is_server_assigned and result.keeps_hidden(old self)
+
+  Field { ..self, is_server_assigned: true }
+}
 
 // Clients can't read this field.
-pub fn Field.write_only(take self) -> Field { Field { ..self, is_write_only: true } }
+pub fn Field.write_only(take self) -> Field {
+  claim result.is_write_only and result.keeps_hidden(old self)
+
+  Field { ..self, is_write_only: true }
+}
 
 // Every full record has this field.
-pub fn Field.required(take self) -> Field { Field { ..self, is_required: true } }
+pub fn Field.required(take self) -> Field {
+  claim result.is_required and result.keeps_hidden(old self)
+
+  Field { ..self, is_required: true }
+}
 
 // Every full record has this field, which gets `value` if it's left out at creation.
 pub fn Field.defaults_to(take self, take value: json.Tree) -> Field {
+  claim result.default is not none and result.keeps_hidden(old self)
+
   Field { ..self, default: value }
 }
 

@@ -6,6 +6,26 @@ spec fn is_off_limits(member: Field, view: View) -> Bool {
     or (member.is_server_assigned and view is :creation | :update)
 }
 
+// Whether this is the same field as before, and no view sees it that couldn't then.
+spec fn Field.keeps_hidden(self, before: Field) -> Bool {
+  @name == before.name and every view: View {
+    if is_off_limits(before, view) { is_off_limits(self, view) }
+  }
+}
+
+// Whether the body has just the fields and rules that its user described.
+spec fn Body.is_made_from(self, draft: Draft) -> Bool {
+  match draft {
+    :alias(shape) => self is :alias(same) and identical(same, shape)
+    :object(listed, rules) => self is :object(described)
+      and described.rules == rules
+      and described.fields.size == listed.size
+      and every member in listed {
+        described.fields.get(member.name) is some(same) and identical(same, member)
+      }
+  }
+}
+
 // Whether a schema of this view may hold a definition of the other.
 spec fn View.leads_to(self, other: View) -> Bool {
   other == self or (self == :update and other == :creation)

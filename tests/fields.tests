@@ -1,5 +1,7 @@
 import json
-import schemaviews { Master, UnknownResource, field, integer, list, map, named, object, text }
+import schemaviews {
+  Field, Master, UnknownResource, field, integer, list, map, named, object, text,
+}
 import ./helpers { object_named, outline }
 
 fn users() -> Master {
@@ -39,6 +41,29 @@ test "a field that's both required and defaulted needn't be sent" {
   size = field("size", integer()).defaults_to(json.from_int(1)).required()
   expect outline(Master.new([object("Box", [size])]).derive("Box", :creation), "BoxCreate")
     == "size=1"
+}
+
+type Mark = server_assigned | write_only | required | defaulted
+
+test "a field has just the marks that it was given, in any order" (marks: List<Mark>) {
+  var made = field("pin", text())
+  for mark in marks {
+    made = match mark {
+      :server_assigned => made.server_assigned()
+      :write_only => made.write_only()
+      :required => made.required()
+      :defaulted => made.defaults_to(:text("0000"))
+    }
+  }
+
+  expect made == Field {
+    name: "pin",
+    shape: text(),
+    is_server_assigned: marks.has(:server_assigned),
+    is_write_only: marks.has(:write_only),
+    is_required: marks.has(:required),
+    default: if marks.has(:defaulted) { :text("0000") } else { none },
+  }
 }
 
 test "the resource has to be described" {
