@@ -1,7 +1,10 @@
+import random
 import schemaviews {
-  Master, Mistake, Shape, alias, choice, field, integer, list, map, named, number, object, text,
+  Master, Mistake, Rule, Shape, alias, choice, field, integer, list, map, named, number, object,
+  text,
 }
 import ./helpers { parse }
+import ./worlds { World, pick }
 
 fn master_with(shape: Shape) -> Master { Master.new([object("Item", [field("value", shape)])]) }
 
@@ -30,6 +33,7 @@ test "limits have to allow some value" {
     integer(1, 0),
     number(0.5, 0.25),
     number(max: F64.infinity()),
+    number(min: -F64.infinity()),
     number(min: 0.0 / 0.0),
     list(text(), 1, 0),
     list(text(3, 2)),
@@ -60,4 +64,71 @@ test "a default has to be something that a client could have sent" {
 
   size = field("size", integer(min: 1)).defaults_to(parse(each("0", "null", `"1"`)))
   expect Master.new([object("Item", [size])]) fails :bad_default("Item.size", _)
+}
+
+test "an object's defaults are checked when it comes after an alias" {
+  item = object("Item", [field("size", named("Size")).defaults_to(parse("0"))])
+  expect Master.new([alias("Size", integer(min: 1)), item]) fails :bad_default("Item.size", _)
+}
+
+// Each test below puts one mistake somewhere in a random master that had none.
+
+fn mistake_in(world: World) -> Text {
+  _ = world.master() catch mistake { return "{mistake}" }
+  "no mistake"
+}
+
+test "a mistake in a field is found wherever it is, and whatever its marks" (seed: u32) {
+  var rng = random.new(seed)
+  var world = World.new(edit rng)
+  name = pick(world.objects.keys(), edit rng)
+  cases = [
+    (field("it", map(named("Z"))), "{name}.it refers to Z, which isn't described"),
+    (field("it", text(3, 2)), "the limits of {name}.it allow no value, or aren't finite"),
+    (
+      field("it", text()).defaults_to(parse("1")),
+      "the default of {name}.it doesn't fit: the value must be a string",
+    ),
+  ]
+
+  (unmarked, expected) = pick(cases, edit rng)
+  var member = copy unmarked
+  member.is_server_assigned = rng.chance(0.5)
+  member.is_write_only = rng.chance(0.5)
+
+  edit fields = world.objects[name].fields
+  fields.insert(rng.below(fields.size + 1), member)
+  expect mistake_in(world) == expected
+}
+
+test "a mistake in a rule is found wherever it is" (seed: u32) {
+  var rng = random.new(seed)
+  var world = World.new(edit rng)
+  name = pick(world.objects.keys(), edit rng)
+  world.aliases["Kind"] = text()
+  world.objects[name].fields.append([field("kind", named("Kind")), field("note", text())])
+  cases: List<(Rule, Text)> = [
+    (:together(["kind", "z"]), "a rule of {name} names z, which isn't one of its fields"),
+    (:exactly_one(["kind", "note", "kind"]), "{name} names the field kind twice"),
+    (:needs_when("kind", :text("x"), []), "a rule of {name} has an empty list of fields"),
+    (
+      :needs_when("kind", :integer(1), ["note"]),
+      "a rule tests {name}.kind for a value that it can't have: the value must be a string",
+    ),
+  ]
+
+  (rule, expected) = pick(cases, edit rng)
+  edit rules = world.objects[name].rules
+  rules.insert(rng.below(rules.size + 1), rule)
+  expect mistake_in(world) == expected
+}
+
+test "a mistake in an alias is found, even if nothing uses it" (seed: u32) {
+  var rng = random.new(seed)
+  var world = World.new(edit rng)
+  world.aliases["It"] = pick([named("Z"), list(named("Z"))], edit rng)
+  expect mistake_in(world) == "It refers to Z, which isn't described"
+
+  world.aliases["It"] = map(choice([]))
+  expect mistake_in(world) == "the limits of It allow no value, or aren't finite"
 }

@@ -21,6 +21,13 @@ test "a type is only duplicated for the views in which it differs" {
   expect names(master, "User", :record) == "User Role Address"
 }
 
+test "a type that differs in every view has four names" {
+  fields = [field("id", text()).server_assigned(), field("pin", text()).write_only()]
+  master = Master.new([object("User", fields)])
+  expect View.all.map(view => names(master, "User", view))
+    == ["User", "UserCreate", "UserUpdate", "UserRecord"]
+}
+
 test "a cycle is shared if nothing in it differs" {
   master = Master.new([
     object("Even", [field("next", named("Odd"))]),
@@ -71,6 +78,7 @@ test "a derived name can't take the place of another type" {
   ]
 
   expect Master.new(types) fails :name_clash("OrderUpdate")
+  expect Master.new(types.reversed()) fails :name_clash("OrderUpdate")
   expect names(Master.new(types, "-"), "OrderUpdate", :update) == "OrderUpdate-Update Order-Update"
 }
 
