@@ -15,11 +15,14 @@ fn is_valid(value: Tree, schema: Tree, definitions: Tree) -> Bool {
 fn meets(value: Tree, keyword: Str, schema: Tree, definitions: Tree) -> Bool {
   argument = member(schema, keyword)
   match keyword {
-    "$ref" => is_valid(value, member(definitions, string(argument)), definitions)
+    "$ref" => {
+      name = string(argument).strip_prefix("#/$defs/") else panic("not a reference to a definition")
+      is_valid(value, member(definitions, name), definitions)
+    }
     "type" => has_type(value, string(argument))
     "const" => is_equal(value, argument)
     "enum" => items(argument).any(option => is_equal(value, option))
-    "default" | "format" => true
+    "$schema" | "$defs" | "default" | "format" => true
     "minimum" => value is not :number(_) or amount(value) >= amount(argument)
     "maximum" => value is not :number(_) or amount(value) <= amount(argument)
     "minLength" => value is not :text(_) or string(value).char_count() >= integer(argument)
@@ -105,7 +108,7 @@ test "the JSON Schema and check take just the values that the master allows" (se
   master = world.master()
   for view in View.all {
     schema = master.derive(world.resource, view)
-    definitions = schema.json_definitions("")
+    document = schema.json_schema()
     for _ in 0..10 {
       stored = if view == :update {
         world.value(world.root(), :null, 2, edit rng)
@@ -118,7 +121,7 @@ test "the JSON Schema and check take just the values that the master allows" (se
       for value in [record, body, damaged(body, edit rng)] {
         is_allowed = should_take(world, world.root(), view, value)
         expect passes(schema, value) == is_allowed
-        expect is_valid(value, member(definitions, schema.root), definitions) == is_allowed
+        expect is_valid(value, document, member(document, "$defs")) == is_allowed
       }
     }
   }
