@@ -66,6 +66,8 @@ test "a problem says where it is" {
   schema = trees().derive("Tree", :creation)
   expect verdict(schema, `{"name": "a", "children": [{"name": "b"}]}`) == "ok"
   expect verdict(schema, `{"name": "a", "children": [{}]}`) == "/children/0/name is required"
+  expect verdict(schema, `{"name": "a", "children": [{"name": "b"}, 1]}`)
+    == "/children/1 must be an object"
   expect verdict(schema, `{"name": "a", "children": [1, 2, 3]}`)
     == "/children must have at most 2 items"
   expect verdict(schema, `{"name": "a", "labels": {"x/y": 1}}`) == "/labels/x~1y must be a string"

@@ -1,5 +1,6 @@
 import schemaviews {
-  Field, Master, Rule, Schema, Value, View, boolean, choice, field, integer, object, text,
+  Field, Master, Rule, Schema, Shape, Value, View, boolean, choice, field, integer, number, object,
+  text,
 }
 import ./helpers { verdict }
 
@@ -16,6 +17,13 @@ fn fields() -> List<Field> {
 
 fn with_rule(rule: Rule, view: View) -> Schema {
   Master.new([object("It", fields(), [rule])]).derive("It", view)
+}
+
+// A creation in which `a` has this shape, and needs `b` when it has this value.
+fn with_rule_on(shape: Shape, value: Value) -> Schema {
+  described =
+    object("It", [field("a", shape), field("b", text())], [:needs_when("a", value, ["b"])])
+  Master.new([described]).derive("It", :creation)
 }
 
 fn written(schema: Schema, keyword: Str) -> Text {
@@ -67,6 +75,19 @@ test "a rule's number matches however it's spelled" {
   expect verdict(schema, `{"a": 1e1}`) == "the value must change a from 10 or have b"
 }
 
+test "a rule's value doesn't match one that's only close to it" {
+  (shape, value, same, close) = each(
+    (text(), Value.text("card"), `"card"`, `"Card"`),
+    (text(), Value.text("card"), `"card"`, `"card "`),
+    (integer(), Value.integer(1 << 53), "9007199254740992", "9007199254740993"),
+    (number(), Value.integer(1), "1.0", "1.0000000000000000001"),
+  )
+
+  schema = with_rule_on(shape, value)
+  expect verdict(schema, "\{\"a\": {same}}").starts_with("the value must change a from ")
+  expect verdict(schema, "\{\"a\": {close}}") == "ok"
+}
+
 test "a zero can't get past a rule by having an exponent that's too long to compare" {
   on_zero = with_rule(:needs_when("a", :integer(0), ["b"]), :creation)
   on_one = with_rule(:needs_when("a", :integer(1), ["b"]), :creation)
@@ -94,10 +115,7 @@ test "a rule's value is written as it was given" {
     (text(), Value.text("1"), `"1"`),
   )
 
-  master = Master.new([
-    object("It", [field("a", shape), field("b", text())], [:needs_when("a", value, ["b"])]),
-  ])
-  expect written(master.derive("It", :creation), "allOf")
+  expect written(with_rule_on(shape, value), "allOf")
     == `[{"not":{"required":["a"],"properties":{"a":{"const":?},"b":false}}}]`.replace("?", source)
 }
 
@@ -119,4 +137,18 @@ test "rules that no record can keep refuse every body" {
   expect verdict(schema, `{"a": "", "b": ""}`)
     == "the value has a type whose rules contradict each other"
   expect written(schema, "allOf") == `[{"not":{}}]`
+}
+
+test "each kind of rule is put in its own words" {
+  (rule, words) = each(
+    (Rule.required("a"), "a is required"),
+    (Rule.needs("a", ["b", "c"]), "a needs b, c"),
+    (Rule.needs_when("a", :text("x"), ["b"]), `a = "x" needs b`),
+    (Rule.together(["a", "b"]), "all or none of a, b"),
+    (Rule.at_least_one(["a", "b"]), "at least one of a, b"),
+    (Rule.at_most_one(["a", "b"]), "at most one of a, b"),
+    (Rule.exactly_one(["a", "b"]), "exactly one of a, b"),
+  )
+
+  expect "{rule}" == words
 }
