@@ -6,6 +6,7 @@ SPEC.md is a brief, so these were decided here.
 - **What is an update?** A JSON Merge Patch (RFC 7396). A field that's left out is unchanged, null removes it, objects and maps are merged, and a list is replaced whole. So the items of a list are sent as they would be at creation, without their server-assigned fields.
 - **Which rules belong to a resource?** A master may describe several resources. A view reports the rules of every type that its resource can contain, and no others.
 - **What does "deferred" mean for a response?** That the rule can't be seen to hold in the response, and has to be checked on the full record before the write-only fields are taken out.
+- **Should a default that needs itself be refused?** It isn't. If a Node's `children` default to `[{}]`, that passes as a creation, but a server that fills in defaults at every depth would never finish. The package itself never fills them in.
 
 ## Rules that must always hold
 1. A write-only field never appears in a response schema, at any depth.
@@ -22,7 +23,7 @@ SPEC.md is a brief, so these were decided here.
 - Limits on a value, such as a text's length, go wherever their field does, and aren't listed as kept or deferred.
 - A rule that names a field which the view leaves out is always deferred.
 - A rule is reported once for its type. If the type occurs in several places, the rule is deferred when any of them defers it, with the first reason found.
-- An update's verdicts assume that the stored record was valid.
+- An update's verdicts assume that the stored record was valid, and that the server fills in the defaults of an object that the update makes.
 - Rules that contradict each other aren't refused in the master. No full record passes them.
 - `together`, `at_most_one` and `exactly_one` are carried over pair by pair, so a schema grows with the square of the fields in one such rule.
 - As in JSON Schema, 1.0 is an integer, and a text's length is in code points. A number whose exponent has over 15 digits is refused where it has to be compared with a bound.

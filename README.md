@@ -71,9 +71,25 @@ Views share a named type unless it differs, at any depth. A response has the pla
 A deferred rule still refuses what it can. If at most one of `a`, `b` and a server-assigned `id` may be present, a creation with both `a` and `b` is refused at once.
 
 ## What's proved
+These hold of the `root`, `definitions`, `kept` and `deferred` of every call of `derive` that returns. It only fails for an unknown resource. It isn't proved to end, or never to panic.
+
+- A master has just the types, fields and rules that were described, and marking a field never takes away its `write_only()` or `server_assigned()`.
 - No definition of a response, at any depth, has a write-only field as a property or in a rule, or has a default that could hold one.
 - No definition of a creation or an update has a server-assigned field as a property or in a rule, so a client is never required to send one.
-- Each rule of each type that the resource can contain is in `kept` or `deferred`.
-- For one object whose full record has its required and defaulted fields: the rules carried into a view refuse no body whose record keeps the master's rules, and a rule that the object doesn't defer holds for every body that they accept.
+- The root is defined, and so is each name that a definition refers to. Wherever a view shows a type, its name leads to that type's definition, with the master's shapes and limits, and with the properties and defaults that the table of marks gives.
+- Each rule of each type that the resource can contain is in `kept` or `deferred`, and no other rule is.
+- A rule in `kept` needs no second check. Wherever its type can be, through any aliases, lists and maps, an object whose members meet its definition gives a full record that keeps the rule.
+- No rule or `required()` makes a definition refuse an object whose full record is valid.
+- The reason of each rule in `deferred` is true somewhere in the view. So only an update defers anything if no field is left out, and `:record` never does. It isn't claimed that some body could break each deferred rule.
 
-These are about the derived data, and the calls that return. The rest is only tested: the JSON Schema text, `check`, which properties are required, which situations a nested type can be in (and so the last point across a whole nested record), sharing and naming, and the checks of a master. The main tests use random masters, and compare the views with a plain model of the rules and a plain JSON Schema validator.
+The two points about full records take one object at a time, with its own members. They suppose that you leave what was sent as it is, that you fill in the defaults, even of an object that an update makes, and that a stored record has its required fields. They also share the code's own tests of whether a value equals a rule's, and of whether a `Conflict` applies to an object, which are only tested.
+
+## What's checked at run time
+If `derive` reaches one name by two views of a type, as an update can, it checks that their definitions are equal, and panics if they aren't. The proof that a name leads to the right definition rests on that check.
+
+## What's only tested
+- That `check` and the JSON Schema text take just the values that the definitions describe, and so that the points about full records hold of a whole nested body.
+- That views share a name exactly when they agree, and what the names are.
+- Which descriptions `Master.new` refuses, the rest of what the functions that build a description do, and the wording of messages.
+
+The main tests use random masters, with aliases, nested lists and maps, every scalar and defaults of any shape. They compare `check`, and a plain JSON Schema validator, with a model of what each view should take. They also play a server, which applies random creations and merge patches to a stored record.
