@@ -71,6 +71,14 @@ test "an object's defaults are checked when it comes after an alias" {
   expect Master.new([alias("Size", integer(min: 1)), item]) fails :bad_default("Item.size", _)
 }
 
+test "a default can't need itself, since filling it in would never end" {
+  children = field("children", list(named("Node")))
+  _ = Master.new([object("Node", [children.defaults_to(parse(each("[]", `[{"children": []}]`)))])])
+
+  endless = children.defaults_to(parse(each(`[{}]`, `[{"children": [{}]}]`)))
+  expect Master.new([object("Node", [endless])]) fails Mistake
+}
+
 // Each test below puts one mistake somewhere in a random master that had none.
 
 fn mistake_in(world: World) -> Text {
