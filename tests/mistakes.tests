@@ -79,6 +79,36 @@ test "a default can't need itself, since filling it in would never end" {
   expect Master.new([object("Node", [endless])]) fails Mistake
 }
 
+// Gives a random master more defaults that fit, until one of them can't be filled in. Returns
+// whether it came to that.
+fn add_defaults(seed: u32) -> Bool {
+  var rng = random.new(seed)
+  var world = World.new(edit rng)
+  for _ in 0..12 {
+    changed = world.with_random_default(pick(world.objects.keys(), edit rng), edit rng)
+    if not changed.defaults_fit() { continue }
+    if not changed.defaults_end() {
+      expect changed.master() fails Mistake
+      return true
+    }
+
+    _ = changed.master()
+    world = changed
+  }
+
+  false
+}
+
+test "a master takes defaults that fit exactly when filling them in ends" (seed: u32) {
+  _ = add_defaults(seed)
+}
+
+test "some random defaults end and some don't, so the test above isn't empty" {
+  endless_count =
+    List.filled_by(200, seed => add_defaults(u32(seed))).count(is_endless => is_endless)
+  expect 30 <= endless_count <= 170
+}
+
 // Each test below puts one mistake somewhere in a random master that had none.
 
 fn mistake_in(world: World) -> Text {

@@ -16,6 +16,7 @@ pub data World { objects: Map<Text, WorldObject>, aliases: Map<Text, Shape>, res
 
 const object_names: List<Text> = ["A", "B", "C"]
 pub const type_names: List<Text> = object_names + ["X", "Y"]
+const max_fields = 4
 
 pub fn World.new(edit rng: Rng) -> World {
   var world = World {
@@ -39,7 +40,7 @@ pub fn World.new(edit rng: Rng) -> World {
 
     // Some types have no marks at all, so that views often have something to share.
     mark_chance = if rng.chance(0.4) { 0.0 } else { 0.25 }
-    for n in 0..rng.below(5) {
+    for n in 0..rng.below(max_fields + 1) {
       fields.push(world.random_field("{type_name}{n}", mark_chance, edit rng))
     }
 
@@ -56,31 +57,44 @@ pub fn World.new(edit rng: Rng) -> World {
 
 // Gives a field of any shape a default, unless that would spoil it or another default.
 fn World.try_default(edit self, type_name: Str, edit rng: Rng) {
+  changed = @with_random_default(type_name, edit rng)
+  if changed.defaults_fit() and changed.defaults_end() { self = changed }
+}
+
+pub fn World.with_random_default(self, type_name: Str, edit rng: Rng) -> World {
   count = @objects[type_name].fields.size
-  if count == 0 { return }
+  if count == 0 { return self }
 
   at = rng.below(count)
   shape = @objects[type_name].fields[at].shape
   default = @body(shape, @value(shape, :null, 1, edit rng), :creation, :null, edit rng)
   var changed = copy self
   changed.objects[type_name].fields[at].default = default
-  if changed.has_good_defaults() { self = changed }
+  changed
 }
 
-// A default may need other defaults, but one that needed itself would give no full record.
-fn World.has_good_defaults(self) -> Bool {
-  @objects.values().flat_map(each => each.fields).all(member => {
-    default = member.default else return true
-    should_take(self, member.shape, :creation, default)
-      and @filled_within(member.shape, default, max_nested_defaults - 1) is not none
+fn World.fields(self) -> List<Field> { @objects.values().flat_map(each => each.fields) }
+
+pub fn World.defaults_fit(self) -> Bool {
+  @fields().all(member => {
+    member.default is not some(default) or should_take(self, member.shape, :creation, default)
   })
 }
 
-const max_nested_defaults = 4
+// A default may need other defaults, but one that needed itself would give no full record.
+pub fn World.defaults_end(self) -> Bool {
+  @fields().all(member => {
+    default = member.default else return true
+    @filled_within(member.shape, default, max_nested_defaults - 1) is not none
+  })
+}
+
+// No random master has more fields than this, so defaults that nest deeper have come round again.
+const max_nested_defaults = object_names.size * max_fields
 
 // Puts in the default of each field that's missing, at any depth.
 pub fn World.with_defaults(self, shape: Shape, value: Tree) -> Tree {
-  @filled_within(shape, value, max_nested_defaults) else panic("the defaults nest too deeply")
+  @filled_within(shape, value, max_nested_defaults) else panic("a default needs itself")
 }
 
 fn World.filled_within(self, shape: Shape, value: Tree, levels: Int) -> Tree? {
