@@ -6,7 +6,6 @@ SPEC.md is a brief, so these were decided here.
 - **What is an update?** A JSON Merge Patch (RFC 7396). A field that's left out is unchanged, null removes it, objects and maps are merged, and a list is replaced whole. So the items of a list are sent as they would be at creation, without their server-assigned fields.
 - **Which rules belong to a resource?** A master may describe several resources. A view reports the rules of every type that its resource can contain, and no others.
 - **What does "deferred" mean for a response?** That the rule can't be seen to hold in the response, and has to be checked on the full record before the write-only fields are taken out.
-- **Should a default that needs itself be refused?** It isn't. If a Node's `children` default to `[{}]`, that passes as a creation, but a server that fills in defaults at every depth would never finish. The package itself never fills them in.
 
 ## Rules that must always hold
 1. A write-only field never appears in a response schema, at any depth.
@@ -20,6 +19,7 @@ SPEC.md is a brief, so these were decided here.
 - A field that's both server-assigned and write-only is only in the full record.
 - A field that's both required and defaulted counts as defaulted. Null can't remove it, or reset it to its default.
 - A default has to be a value that a client could have sent at creation.
+- An object inside a default gets its own defaults too, so a default may not need itself. A Node's `children` can default to `[]`, but not to `[{}]`.
 - Limits on a value, such as a text's length, go wherever their field does, and aren't listed as kept or deferred.
 - A rule that names a field which the view leaves out is always deferred.
 - A rule is reported once for its type. If the type occurs in several places, the rule is deferred when any of them defers it, with the first reason found.

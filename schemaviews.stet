@@ -36,6 +36,7 @@ pub fn Master.new(types: [NamedType], separator: Str = "") -> Master fails Mista
   check_types(bodies)
   master = Master { types: bodies, names: name_variants(bodies, separator) }
   master.check_values()
+  master.check_defaults_end()
   master
 }
 

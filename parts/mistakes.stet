@@ -12,6 +12,7 @@ pub type Mistake =
   | alias_cycle(List<Text>)
   | name_clash(Text)
   | bad_default(Text, Invalid)
+  | default_cycle(List<Text>)
   | bad_rule_value(Text, Invalid)
 
 Mistake is Shown {
@@ -26,6 +27,7 @@ Mistake is Shown {
       :alias_cycle(names) => "these aliases only name each other: {names.join(", ")}"
       :name_clash(name) => "two schemas would be named {name}: rename a type, or use a separator"
       :bad_default(place, why) => "the default of {place} doesn't fit: {why}"
+      :default_cycle(places) => "filling in these defaults would never end: {places.join(", ")}"
       :bad_rule_value(place, why) => "a rule tests {place} for a value that it can't have: {why}"
     }
   }
@@ -121,5 +123,55 @@ fn Master.check_values(self) {
         fail Mistake.bad_rule_value("{type_name}.{name}", why)
       }
     }
+  }
+}
+
+data FieldId { type_name: Text, name: Text }
+
+// An object inside a default gets its own defaults in turn. If one of those led back to the first,
+// a creation that left it out would have no full record.
+fn Master.check_defaults_end(self) {
+  var defaulted = List<FieldId>(), needs = List<(FieldId, FieldId)>()
+  for type_name, body in @types {
+    :object(described) = body else continue
+    for name, member in described.fields {
+      value = member.default else continue
+      outer = FieldId { type_name, name }
+      defaulted.push(outer)
+
+      var needed = Set<FieldId>()
+      @find_needed_defaults(value, member.shape, edit needed)
+      for inner in needed { needs.push((outer, inner)) }
+    }
+  }
+
+  if graph.dependency_order(defaulted, needs) is :cycle(fields) {
+    fail Mistake.default_cycle(fields.map(each => "{each.type_name}.{each.name}"))
+  }
+}
+
+// Adds each defaulted field that's left out anywhere in a value, which has to fit its shape.
+fn Master.find_needed_defaults(self, value: json.Tree, shape: Shape, edit needed: Set<FieldId>) {
+  // allow(may-not-terminate): each call goes into the value, or follows an alias, and a master
+  // can't have a cycle of aliases.
+  match (shape, value) {
+    (:scalar(_), _) => {}
+    (:list(inner, _), :list(items)) => for item in items {
+      @find_needed_defaults(item, inner, edit needed)
+    }
+    (:map(inner), :object(members)) => for each in members.values {
+      @find_needed_defaults(each, inner, edit needed)
+    }
+    (:named(type_name), _) => match @body(type_name) {
+      :alias(target) => @find_needed_defaults(value, target, edit needed)
+      :object(described) => for name, member in described.fields {
+        if value.get(name) is some(given) {
+          @find_needed_defaults(given, member.shape, edit needed)
+        } else if member.default is not none {
+          needed.add(FieldId { type_name, name })
+        }
+      }
+    }
+    else => panic("a master's defaults were checked against their shapes")
   }
 }

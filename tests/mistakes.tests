@@ -76,7 +76,16 @@ test "a default can't need itself, since filling it in would never end" {
   _ = Master.new([object("Node", [children.defaults_to(parse(each("[]", `[{"children": []}]`)))])])
 
   endless = children.defaults_to(parse(each(`[{}]`, `[{"children": [{}]}]`)))
-  expect Master.new([object("Node", [endless])]) fails Mistake
+  expect Master.new([object("Node", [endless])]) fails :default_cycle(["Node.children"])
+}
+
+test "defaults can't need each other, even if the server assigns one" {
+  team = object("Team", [field("lead", named("User")).defaults_to(parse(`{}`))])
+  user = object("User", [field("team", named("Team")).server_assigned().defaults_to(parse(`{}`))])
+  expect Master.new([team, user]) fails :default_cycle(["Team.lead", "User.team"])
+
+  mistake = Mistake.default_cycle(["Team.lead", "User.team"])
+  expect "{mistake}" == "filling in these defaults would never end: Team.lead, User.team"
 }
 
 // Gives a random master more defaults that fit, until one of them can't be filled in. Returns
@@ -88,7 +97,7 @@ fn add_defaults(seed: u32) -> Bool {
     changed = world.with_random_default(pick(world.objects.keys(), edit rng), edit rng)
     if not changed.defaults_fit() { continue }
     if not changed.defaults_end() {
-      expect changed.master() fails Mistake
+      expect changed.master() fails :default_cycle(_)
       return true
     }
 
