@@ -1,3 +1,4 @@
+import json
 import schemaviews {
   Field, Master, Rule, Schema, Shape, Value, View, boolean, choice, field, integer, number, object,
   text,
@@ -51,6 +52,28 @@ test "what a rule says about the other fields still holds" {
 
   response = with_rule(:exactly_one(["a", "b", "secret"]), :response)
   expect written(response, "allOf") == `[{"not":{"required":["a","b"]}}]`
+}
+
+test "a hidden field that every record has counts as present, and its rules are still deferred" {
+  id = field("id", integer()).server_assigned().write_only()
+  sure_id = each(id.required(), id.defaults_to(json.from_int(1)))
+  described = object(
+    "It",
+    [sure_id, field("a", integer()), field("b", integer())],
+    [:at_most_one(["id", "a"]), :needs("id", ["b"])],
+  )
+
+  master = Master.new([described])
+  schema = master.derive("It", each(View.creation, View.response))
+  expect verdict(schema, `{"a": 1, "b": 2}`) == "the value must go without a"
+  expect verdict(schema, `{}`) == "the value must have b"
+  expect verdict(schema, `{"b": 2}`) == "ok"
+  expect schema.kept.is_empty()
+
+  update = master.derive("It", :update)
+  expect verdict(update, `{"a": 1}`) == "the value must go without a"
+  expect verdict(update, `{"b": null}`) == "the value must keep b"
+  expect verdict(update, `{}`) == "ok"
 }
 
 test "a default counts as if it had been sent" {
