@@ -53,13 +53,14 @@ fn possible_records(described: WorldObject, view: View, body: Tree) -> List<Tree
 
 // Null stands for a field that the record doesn't have.
 fn possible_values(member: Field, view: View, body: Tree) -> List<Tree> {
-  unknown = Tree.text("a value that no rule names")
-  if is_left_out(member, view) { return [:null, unknown] }
+  other = Tree.text("a value that no rule names")
+  unknown: List<Tree> = if is_optional(member) { [:null, other] } else { [other] }
+  if is_left_out(member, view) { return unknown }
   if body.get(member.name) is some(sent) { return [sent] }
 
   match view {
     :creation => [member.default else :null]
-    :update => if is_optional(member) { [:null, unknown] } else { [unknown] }
+    :update => unknown
     :response | :record => [:null]
   }
 }
