@@ -21,7 +21,7 @@ SPEC.md is a brief, so these were decided here.
 - A default has to be a value that a client could have sent at creation.
 - An object inside a default gets its own defaults too, so a default may not need itself. A Node's `children` can default to `[]`, but not to `[{}]`.
 - Limits on a value, such as a text's length, go wherever their field does, and aren't listed as kept or deferred.
-- A rule that names a field which the view leaves out is always deferred.
+- A rule that names a field which the view leaves out is always deferred. If that field is required or defaulted, the view counts it as present, but assumes nothing about its value. So if a required, server-assigned `id` needs `name`, a creation has to send `name`.
 - A rule is reported once for its type. If the type occurs in several places, the rule is deferred when any of them defers it, with the first reason found.
 - An update's verdicts assume that the stored record was valid, and that the server fills in the defaults of an object that the update makes.
 - Rules that contradict each other aren't refused in the master. No full record passes them.

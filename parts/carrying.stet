@@ -49,11 +49,10 @@ type Evidence = unseen | impossible | certain | shown_by(Test)
 // A test that passes means that the fact is true. So does the reverse, except in an update, where
 // a field that's left out keeps whatever is stored.
 fn Field.evidence(self, state: State, view: View) -> Evidence {
-  if not view.shows(self) { return :unseen }
-
   match state {
     :present if @is_in_every_record() => :certain
     :absent if @is_in_every_record() => :impossible
+    _ if not view.shows(self) => :unseen
     :present => :shown_by(if view == :update { :set } else { :present })
     :absent => :shown_by(if view == :update { :removed } else { :omitted })
     :equal(value) => {
@@ -69,7 +68,7 @@ fn Object.conflict_for(self, breach: [Fact], view: View) -> Conflict? {
   claim if @shows_all(breach, view) { (result is none) == @rules_out(breach) }
   claim every body: json.Tree {
     every record: json.Tree {
-      if @goes_with(view, body, record) {
+      if @goes_with(view, body, record) and (@shows_all(breach, view) or @is_filled(record)) {
         match result {
           some(conflict) => if view == :update {
             not conflict.applies_to(body) or all_hold(breach, record)
@@ -86,7 +85,7 @@ fn Object.conflict_for(self, breach: [Fact], view: View) -> Conflict? {
   for at, fact in breach {
     invariant every body: json.Tree {
       every record: json.Tree {
-        if @goes_with(view, body, record) {
+        if @goes_with(view, body, record) and (@shows_all(breach, view) or @is_filled(record)) {
           if view == :update {
             not all_pass(conditions, body) or all_hold(breach[..at], record)
           } else {

@@ -87,8 +87,7 @@ spec fn ObjectForm.takes(self, body: json.Tree, view: View) -> Bool {
 }
 
 spec fn Object.is_valid(self, record: json.Tree) -> Bool {
-  (every rule in @rules { rule.holds(record) })
-    and every name, member in @fields { not member.is_required or has(record, name) }
+  @is_filled(record) and every rule in @rules { rule.holds(record) }
 }
 
 // Whether the body can lead to this full record. The server fills in defaults. A required field is

@@ -93,6 +93,11 @@ spec fn Object.goes_with(self, view: View, body: json.Tree, record: json.Tree) -
   every name, member in @fields { member.goes_with(name, view, body, record) }
 }
 
+// Whether the record has each field that's required or defaulted, even if a view leaves it out.
+spec fn Object.is_filled(self, record: json.Tree) -> Bool {
+  every name, member in @fields { not member.is_sure() or has(record, name) }
+}
+
 spec fn any_applies(conflicts: [Conflict], body: json.Tree) -> Bool {
   any conflict in conflicts { conflict.applies_to(body) }
 }
@@ -112,7 +117,7 @@ spec fn Object.shows_rule(self, rule: Rule, view: View) -> Bool {
 spec fn Object.is_fair(self, conflicts: [Conflict], rules: [Rule], view: View) -> Bool {
   every body: json.Tree {
     every record: json.Tree {
-      if @goes_with(view, body, record) and any_applies(conflicts, body) {
+      if @goes_with(view, body, record) and @is_filled(record) and any_applies(conflicts, body) {
         any rule in rules { not rule.holds(record) }
       }
     }
