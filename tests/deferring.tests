@@ -48,6 +48,19 @@ test "a response defers what depends on a write-only field, and the full record 
   expect record.deferred.is_empty() and record.kept.size == 4
 }
 
+test "a rule that's described twice is reported once" {
+  fields = [
+    field("id", text()).server_assigned().required(),
+    field("a", text()),
+    field("b", text()),
+  ]
+  master =
+    Master.new([object("It", fields, [:needs("a", ["b"]), :required("id"), :needs("a", ["b"])])])
+  schema = master.derive("It", :creation)
+  expect kept(schema) == ["It: a needs b"]
+  expect deferred(schema) == ["It: id is required (this view leaves out id)"]
+}
+
 fn places() -> Master {
   Master.new([
     object("Address", [field("city", text()).required()]),
