@@ -79,7 +79,7 @@ test "each rule of each type that the resource can contain is reported once" (se
       if member.is_required { expected.push("{name}: {member.name} is required") }
     }
 
-    for rule in described.rules { expected.push("{name}: {rule}") }
+    for rule in described.rules { expected.push_unique("{name}: {rule}") }
   }
 
   for view in View.all {
