@@ -91,7 +91,7 @@ fn Report.add(edit self, type_name: Str, described: Object, situations: [Situati
   }
 }
 
-// Marking a field as required is a rule like any other.
+// Marking a field as required is a rule like any other. One that's given twice is listed once.
 fn Object.all_rules(self) -> List<Rule> {
   claim every rule: Rule { result.has(rule) == @has_rule(rule) }
 
@@ -101,7 +101,7 @@ fn Object.all_rules(self) -> List<Rule> {
     none
   })
 
-  marks + @rules
+  Set.of(marks + @rules).keys()
 }
 
 // Returns why a rule has to wait for the full record, or none if it doesn't.
