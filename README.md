@@ -46,10 +46,11 @@ A master is a list of named types: `object(name, fields, rules)`, or `alias(name
 | `server_assigned()` | refused | refused | by its other marks | by its other marks |
 | `write_only()` | by its other marks | by its other marks | refused | by its other marks |
 
-An update is a JSON Merge Patch: objects and maps are merged, and a list is replaced whole, with items as at creation. `:record` is the full record, for the server's own use. Putting that record together, and taking the write-only fields out of a response, is left to you.
+An update is a JSON Merge Patch: objects and maps are merged, and a list is replaced whole, with items as at creation. `:record` is the full record, for the server's own use. Putting that record together, and taking the write-only fields out of a response, is left to you. Fill in the defaults after an update too, since it may make a new object.
 
 | Rule | In the full record |
 |-|-|
+| `:required(a)` | a is present. Prefer the `required()` mark, since only that puts a in a schema's `required` list, and lets an update keep the rule. |
 | `:needs(a, others)` | If a is present, so are the others. |
 | `:needs_when(a, value, others)` | If a has this value, the others are present. |
 | `:together(names)` | All are present, or none is. |
@@ -68,7 +69,7 @@ An update is a JSON Merge Patch: objects and maps are merged, and a list is repl
 
 Views share a named type unless it differs, at any depth. A response has the plain name, `Address`, and so does any view that agrees with it. The others get `AddressCreate`, `AddressUpdate` or `AddressRecord`. If one of those is also a type of yours, pass a separator, as in `Master.new(types, "-")`.
 
-A deferred rule still refuses what it can. If at most one of `a`, `b` and a server-assigned `id` may be present, a creation with both `a` and `b` is refused at once.
+A deferred rule still refuses a body that's sure to break it. If at most one of `a`, `b` and a server-assigned `id` may be present, a creation with both `a` and `b` is refused at once. If `id` is required, so is one with either. Each rule is judged by itself, so what only follows from several together may wait for the full record.
 
 ## What's proved
 These hold of the `root`, `definitions`, `kept` and `deferred` of every call of `derive` that returns. It only fails for an unknown resource. It isn't proved to end, or never to panic.
@@ -79,7 +80,7 @@ These hold of the `root`, `definitions`, `kept` and `deferred` of every call of 
 - The root is defined, and so is each name that a definition refers to. Wherever a view shows a type, its name leads to that type's definition, with the master's shapes and limits, and with the properties and defaults that the table of marks gives.
 - Each rule of each type that the resource can contain is in `kept` or `deferred`, and no other rule is.
 - A rule in `kept` needs no second check. Wherever its type can be, through any aliases, lists and maps, an object whose members meet its definition gives a full record that keeps the rule.
-- No rule or `required()` makes a definition refuse an object whose full record is valid.
+- No rule or `required()` makes a definition refuse an object whose full record keeps the rules and has its required and defaulted fields.
 - The reason of each rule in `deferred` is true somewhere in the view. So only an update defers anything if no field is left out, and `:record` never does. It isn't claimed that some body could break each deferred rule.
 
 The two points about full records take one object at a time, with its own members. They suppose that you leave what was sent as it is, that you fill in the defaults, even of an object that an update makes, and that a stored record has its required fields. They also share the code's own tests of whether a value equals a rule's, and of whether a `Conflict` applies to an object, which are only tested.
@@ -89,6 +90,8 @@ If `derive` reaches one name by two views of a type, as an update can, it checks
 
 ## What's only tested
 - That `check` and the JSON Schema text take just the values that the definitions describe, and so that the points about full records hold of a whole nested body.
+- That a deferred rule still refuses a body that's sure to break it, and that no rule is reported twice.
+- That a response has no definition of a type that only a write-only field leads to.
 - That views share a name exactly when they agree, and what the names are.
 - Which descriptions `Master.new` refuses, the rest of what the functions that build a description do, and the wording of messages.
 
