@@ -1,17 +1,7 @@
 # Notes
 
 ## Open questions
-SPEC.md is a brief, so these were decided here.
-
-- **What is an update?** A JSON Merge Patch (RFC 7396). A field that's left out is unchanged, null removes it, objects and maps are merged, and a list is replaced whole. So the items of a list are sent as they would be at creation, without their server-assigned fields.
-- **Which rules belong to a resource?** A master may describe several resources. A view reports the rules of every type that its resource can contain, and no others.
-- **What does "deferred" mean for a response?** That the rule can't be seen to hold in the response, and has to be checked on the full record before the write-only fields are taken out.
-- **Does a server fill in defaults after an update?** It has to. If the optional `prefs` has a `lang` that's required and defaulted, the patch `{"prefs": {}}` passes and "lang is required" is kept, though a plain merge gives a record without `lang`. The alternative is to defer such rules.
-- **Should an update be able to keep a list's items?** It can't. A client can neither send an item's server-assigned `id` nor read its write-only fields, so changing a list loses both, for every item. A map by id avoids that. The alternative is a way to match items by a key.
-- **Should rules that can't be met be refused?** They aren't. No full record passes rules that contradict each other, or a type that requires itself. And if exactly one of `card` and `cash` is present, a default for `card` means that `cash` can never be sent. The alternative is for `Master.new` to refuse the plain cases.
-- **May the default of a server-assigned field hold server-assigned fields?** It may not, since a default has to be a value that a client could have sent at creation. The alternative is to check such a default as a full record.
-- **Is a format a rule?** It's only an annotation, as in JSON Schema. So `check` takes "nope" as an email in every view, and nothing is listed as deferred. The alternative is to list formats as deferred.
-- **How many fields may one rule have?** Any number, but `together`, `at_most_one` and `exactly_one` are carried over pair by pair, so a schema's size and the time to check each object grow with the square of it. Checking 20,000 objects takes about 0.2 s with 50 fields in the rule, 5 s with 200, and over a minute with 500. The alternative is a `Conflict` that counts.
+- **Is an object new if it came from a default that the stored record lacked?** It isn't. The stored record gets its defaults first, so the object counts as stored, and is *untouched* or *patched*. A server that only gives ids to new objects gives it none. If its type has a required, server-assigned field with no default, the old record is refused as a wrong stored record until it's migrated. The alternative is for an update to call such an object new, and to ask the server before checking it.
 
 ## Rules that must always hold
 1. A write-only field never appears in a response schema, at any depth.
@@ -20,13 +10,38 @@ SPEC.md is a brief, so these were decided here.
 4. A rule that's reported as kept needs no second check: if a body passes its schema and the deferred rules hold, the full record keeps every rule.
 5. A rule never makes a view refuse a body whose full record would be valid.
 6. Two views share a named type exactly when it's the same in both, at every depth.
+7. What show returns has no write-only field at any depth, has everything else, and passes the response schema.
+8. Every record that create or update returns passes as a full record, so no deferred rule is skipped.
+9. An update keeps whatever neither the patch nor the server touches, including the fields that a client can't read or can't send.
 
 ## Other rules
+### Masters and schemas
+- An update is a JSON Merge Patch (RFC 7396). A field that's left out is unchanged, null removes it, objects and maps are merged, and a list is replaced whole. So the items of a list are sent as they would be at creation, without their server-assigned fields.
+- A master may describe several resources. A view reports the rules of every type that its resource can contain, and no others.
+- In a response, "deferred" means that the rule can't be seen to hold there, and has to be checked on the full record before the write-only fields are taken out.
 - A field that's both server-assigned and write-only is only in the full record.
 - A field that's both required and defaulted counts as defaulted. Null can't remove it, or reset it to its default.
 - An object inside a default gets its own defaults too, so a default may not need itself. A Node's `children` can default to `[]`, but not to `[{}]`.
 - Limits on a value, such as a text's length, go wherever their field does, and aren't listed as kept or deferred.
 - A rule that names a field which the view leaves out is always deferred. If that field is required or defaulted, the view counts it as present, but assumes nothing about its value. So if a required, server-assigned `id` needs `name`, a creation has to send `name`.
 - A rule is reported once for its type. If the type occurs in several places, the rule is deferred when any of them defers it, with the first reason found.
-- An update's verdicts assume that the stored record was valid.
+- An update's verdicts assume that the stored record was valid, and that defaults are filled in after the merge. If the optional `prefs` has a `lang` that's required and defaulted, the patch `{"prefs": {}}` passes and "lang is required" is kept.
 - As in JSON Schema, 1.0 is an integer, and a text's length is in code points. A number whose exponent has over 15 digits is refused where it has to be compared with a bound.
+
+### Create, update and show
+- Defaults are filled in at every depth: inside other defaults, in an object that a patch makes, and in a value that the server gives.
+- A stored record first gets the defaults that it lacks, and then has to pass as a full record. So a member that the master doesn't know is refused, and never shown.
+- The server is asked exactly once about each server-assigned field of each object in the result, present or not, but about nothing inside such a field. What's inside an object comes before the object's own fields. Otherwise the order is that of the result.
+- The server sees the object with its defaults and all earlier answers, in the master's order. Nothing checks the object or an answer until the last one is in.
+- An object is *new* if nothing was stored there or it's inside a list that was sent, *patched* if it was stored and the patch has an object there, even an empty one, and otherwise *untouched*.
+- A field that the server removes doesn't get its default back, so removing a required or defaulted one fails the final check. So does answering with null.
+- A failure names the stored record, the body or the resulting record, checked in that order. The server is asked nothing if either of the first two is refused. If asking the server fails, the call stops with that failure.
+- In every result, an object's members are in the master's order. A map keeps its order, with new keys last, in the order sent. Numbers keep their spelling.
+- For a given master, a call's time grows in proportion to the values that it takes and returns.
+
+### Limits
+- An update can't keep a list's items. A client can neither send an item's server-assigned `id` nor read its write-only fields, so the items of a list that's sent are new, and inherit nothing. A map by id avoids that.
+- Rules that can't be met aren't refused. No full record passes rules that contradict each other, or a type that requires itself. And if exactly one of `card` and `cash` is present, a default for `card` means that `cash` can never be sent.
+- A default has to be a value that a client could have sent at creation. So even the default of a server-assigned field can't hold server-assigned fields.
+- A format is only an annotation, as in JSON Schema. So "nope" passes as an email in every view, and nothing is listed as deferred.
+- A rule may have any number of fields, but `together`, `at_most_one` and `exactly_one` are carried over pair by pair, so a schema's size and the time to check each object grow with the square of it. Checking 20,000 objects takes about 0.2 s with 50 fields in the rule, 5 s with 200, and over a minute with 500.
