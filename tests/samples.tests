@@ -1,0 +1,66 @@
+// The resources that the tests of create, update and show share.
+import schemaviews { Master, Resource, choice, field, integer, list, map, named, object, text }
+import ./helpers { parse }
+
+pub fn orders() -> Resource {
+  order = [
+    field("id", integer()).server_assigned().required(),
+    field("status", choice(["open", "shipped"])).server_assigned().defaults_to(:text("open")),
+    field("tracking", text()),
+    field("card", text()).write_only(),
+    field("account", text()),
+    field("currency", text()).defaults_to(:text("EUR")),
+    field("ship_to", named("Address")),
+    field("lines", list(named("Line"))).required(),
+  ]
+
+  address = [
+    field("street", text()).required(),
+    field("country", text()).defaults_to(:text("NL")),
+    field("door_code", text()).write_only(),
+  ]
+
+  line = [
+    field("id", integer()).server_assigned().required(),
+    field("sku", text()).required(),
+    field("qty", integer()).defaults_to(parse("1")),
+    field("gift_code", text()).write_only(),
+  ]
+
+  master = Master.new([
+    object("Order", order, [
+      :exactly_one(["card", "account"]),
+      :needs_when("status", :text("shipped"), ["tracking"]),
+    ]),
+    object("Address", address),
+    object("Line", line),
+  ])
+
+  master.resource("Order")
+}
+
+pub const first_lines: Text =
+  `[{"id":1,"sku":"a","qty":1,"gift_code":"g"},{"id":2,"sku":"b","qty":2}]`
+
+pub const first_order: Text =
+  `{"id":3,"status":"open","card":"t","currency":"EUR","lines":` + first_lines + "}"
+
+pub fn folders() -> Resource {
+  folder = [
+    field("pin", text()).write_only(),
+    field("children", map(named("Folder"))).defaults_to(parse(`{}`)),
+    field("size", integer()).server_assigned().required(),
+    field("audit", named("Audit")).server_assigned(),
+  ]
+
+  audit = [
+    field("level", integer()).defaults_to(parse("1")),
+    field("ip", text()).server_assigned().write_only(),
+  ]
+
+  Master.new([object("Folder", folder), object("Audit", audit)]).resource("Folder")
+}
+
+pub const first_folder: Text =
+  `{"pin":"1","children":{"pin":{"pin":"2","children":{},"size":1},"x":{"children":{},"size":1}},`
+    + `"size":3,"audit":{"level":1,"ip":"x"}}`
