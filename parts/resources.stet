@@ -2,21 +2,36 @@
 part of schemaviews
 
 // A resource with its schemas already derived. Make it once, and use it for every request.
-pub type Resource { master: Master, shape: Shape, record_schema: Schema }
+pub type Resource { master: Master, shape: Shape, creation_schema: Schema, record_schema: Schema }
 
 pub fn Master.resource(self, name: Str) -> Resource fails UnknownResource {
-  Resource { master: self, shape: named(name), record_schema: @derive(name, :record) }
+  Resource {
+    master: self,
+    shape: named(name),
+    creation_schema: @derive(name, :creation),
+    record_schema: @derive(name, :record),
+  }
 }
 
 // Which value was wrong, and what checking it against its schema found.
-pub type Refusal = wrong_stored(Invalid)
+pub type Refusal = wrong_stored(Invalid) | wrong_body(Invalid) | wrong_result(Invalid)
 
 Refusal is Shown {
   fn text(self) -> Text {
     match self {
       :wrong_stored(why) => "the stored record is wrong: {why}"
+      :wrong_body(why) => "the body is wrong: {why}"
+      :wrong_result(why) => "the resulting record is wrong: {why}"
     }
   }
+}
+
+// Returns the full record for a body. `ask` gives the server's fields, and its failure is passed
+// on.
+pub fn Resource.create<E>(self, body: json.Tree, ask: fn(Question) -> Answer fails E) -> json.Tree
+    fails Refusal | E {
+  @creation_schema.check(body) catch why { fail Refusal.wrong_body(why) }
+  @complete(body, ask)
 }
 
 // Returns a stored record as a response, with its defaults and without its write-only fields.
@@ -28,5 +43,14 @@ pub fn Resource.show(self, stored: json.Tree) -> json.Tree fails Refusal {
 fn Resource.load(self, stored: json.Tree) -> json.Tree fails Refusal {
   record = @master.filled(stored, @shape)
   @record_schema.check(record) catch why { fail Refusal.wrong_stored(why) }
+  record
+}
+
+// Adds the defaults and the server's fields. Only then can the deferred rules be checked.
+fn Resource.complete<E>(self, draft: json.Tree, ask: fn(Question) -> Answer fails E) -> json.Tree
+    fails Refusal | E {
+  var path = ""
+  record = @master.with_answers(@master.filled(draft, @shape), @shape, edit path, ask)
+  @record_schema.check(record) catch why { fail Refusal.wrong_result(why) }
   record
 }

@@ -1,5 +1,8 @@
-// The resources that the tests of create, update and show share.
-import schemaviews { Master, Resource, choice, field, integer, list, map, named, object, text }
+// The resources and servers that the tests of create, update and show share.
+import json
+import schemaviews {
+  Answer, Master, Question, Resource, choice, field, integer, list, map, named, object, text,
+}
 import ./helpers { parse }
 
 pub fn orders() -> Resource {
@@ -45,6 +48,17 @@ pub const first_lines: Text =
 pub const first_order: Text =
   `{"id":3,"status":"open","card":"t","currency":"EUR","lines":` + first_lines + "}"
 
+// Gives each new object the next id, and leaves all else as it is.
+pub data OrderServer { next_id: Int, asked: List<Text> = [] }
+
+pub fn OrderServer.answer(edit self, question: Question) -> Answer {
+  @asked.push("{question.type_name}.{question.field_name} at '{question.path}'")
+  if question.field_name != "id" { return :leave }
+
+  @next_id += 1
+  :value(json.from_int(@next_id - 1))
+}
+
 pub fn folders() -> Resource {
   folder = [
     field("pin", text()).write_only(),
@@ -64,3 +78,16 @@ pub fn folders() -> Resource {
 pub const first_folder: Text =
   `{"pin":"1","children":{"pin":{"pin":"2","children":{},"size":1},"x":{"children":{},"size":1}},`
     + `"size":3,"audit":{"level":1,"ip":"x"}}`
+
+// A folder's size is 1 plus its children's, and the top folder gets an audit when it's new.
+pub fn answer_for_folder(question: Question) -> Answer {
+  match question.field_name {
+    "size" => {
+      some(:object(children)) = question.object.get("children") else panic("no children")
+      sizes = children.values.sum(child => child.get("size")?.as_int() else panic("no size"))
+      :value(json.from_int(1 + sizes))
+    }
+    "audit" => if question.path == "" { :value(parse(`{"ip":"x"}`)) } else { :leave }
+    else => panic("the server was asked about {question.field_name}")
+  }
+}
