@@ -8,7 +8,7 @@ import json
 part parts/describing, parts/rules, parts/mistakes
 part parts/forms, parts/carrying, parts/deferring, parts/sharing
 part parts/writing, parts/checking
-part parts/resources, parts/filling, parts/asking, parts/hiding
+part parts/resources, parts/filling, parts/merging, parts/asking, parts/hiding
 part parts/promises, parts/meaning, parts/places, parts/verdicts, parts/definitions, parts/laws
 
 // A description that has been checked. Every name in it refers to something.

@@ -7,9 +7,39 @@ pub data Question {
   field_name: Str,
   path: Str,               // The object's, as a JSON Pointer.
   object: read json.Tree,  // With its defaults and all earlier answers, but not yet checked.
+  change: Change,
 }
 
+// What the call does to an object.
+pub type Change =
+  | new      // Nothing was stored there, or it's inside a list that was sent.
+  | patched  // It was stored, and the patch has an object there, even an empty one.
+  | untouched
+
 pub type Answer = value(json.Tree) | leave | remove
+
+// Where a value came from. A patched one has what was stored there, and that part of the patch.
+type Origin = new | patched(read json.Tree, read json.Tree) | untouched
+
+fn Origin.change(self) -> Change {
+  match self {
+    :new => :new
+    :patched(_, _) => :patched
+    :untouched => :untouched
+  }
+}
+
+fn Origin.inside_member(self, name: Str) -> Origin {
+  :patched(stored, patch) = self else return self
+  before = stored.get(name) else return :new
+  sent = patch.get(name) else return :untouched
+  :patched(before, sent)
+}
+
+// A list that's sent is replaced whole.
+fn Origin.inside_list(self) -> Origin {
+  if self is :untouched { :untouched } else { :new }
+}
 
 // The value has to fit its shape, though it may lack fields. `path` leads to it, and is the same
 // again when the call returns.
@@ -17,6 +47,7 @@ fn Master.with_answers<E>(
   self,
   value: json.Tree,
   shape: Shape,
+  origin: Origin,
   edit path: Text,
   ask: fn(Question) -> Answer fails E,
 ) -> json.Tree fails E {
@@ -29,7 +60,7 @@ fn Master.with_answers<E>(
       var made = List<json.Tree>()
       for index, item in items {
         path.add("/{index}")
-        made.push(@with_answers(item, inner, edit path, ask))
+        made.push(@with_answers(item, inner, origin.inside_list(), edit path, ask))
         path.truncate(path_size)
       }
 
@@ -39,15 +70,18 @@ fn Master.with_answers<E>(
       var made = json.from_members([])
       for at, key in members.names {
         path.add("/{pointer_step(key)}")
-        _ = made.put(key, @with_answers(members.values[at], inner, edit path, ask))
+        answered =
+          @with_answers(members.values[at], inner, origin.inside_member(key), edit path, ask)
+        _ = made.put(key, answered)
         path.truncate(path_size)
       }
 
       made
     }
     (:named(type_name), _) => match @body(type_name) {
-      :alias(target) => @with_answers(value, target, edit path, ask)
-      :object(described) => @object_with_answers(value, type_name, described, edit path, ask)
+      :alias(target) => @with_answers(value, target, origin, edit path, ask)
+      :object(described) =>
+        @object_with_answers(value, type_name, described, origin, edit path, ask)
     }
     else => panic("the value was checked against its shape")
   }
@@ -58,6 +92,7 @@ fn Master.object_with_answers<E>(
   value: json.Tree,
   type_name: Str,
   described: Object,
+  origin: Origin,
   edit path: Text,
   ask: fn(Question) -> Answer fails E,
 ) -> json.Tree fails E {
@@ -69,7 +104,10 @@ fn Master.object_with_answers<E>(
       _ = made.put(name, given)  // The server gives this whole, so it's asked nothing inside.
     } else {
       path.add("/{pointer_step(name)}")
-      _ = made.put(name, @with_answers(given, member.shape, edit path, ask))
+      _ = made.put(
+        name,
+        @with_answers(given, member.shape, origin.inside_member(name), edit path, ask),
+      )
       path.truncate(path_size)
     }
   }
@@ -77,7 +115,13 @@ fn Master.object_with_answers<E>(
   for name, member in described.fields {
     if not member.is_server_assigned { continue }
 
-    match ask(Question { type_name, field_name: name, path, object: made }) {
+    match ask(Question {
+      type_name,
+      field_name: name,
+      path,
+      object: made,
+      change: origin.change(),
+    }) {
       :leave => {}
       :remove => _ = made.remove(name)
       :value(given) => {

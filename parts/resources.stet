@@ -2,13 +2,20 @@
 part of schemaviews
 
 // A resource with its schemas already derived. Make it once, and use it for every request.
-pub type Resource { master: Master, shape: Shape, creation_schema: Schema, record_schema: Schema }
+pub type Resource {
+  master: Master,
+  shape: Shape,
+  creation_schema: Schema,
+  update_schema: Schema,
+  record_schema: Schema,
+}
 
 pub fn Master.resource(self, name: Str) -> Resource fails UnknownResource {
   Resource {
     master: self,
     shape: named(name),
     creation_schema: @derive(name, :creation),
+    update_schema: @derive(name, :update),
     record_schema: @derive(name, :record),
   }
 }
@@ -31,7 +38,19 @@ Refusal is Shown {
 pub fn Resource.create<E>(self, body: json.Tree, ask: fn(Question) -> Answer fails E) -> json.Tree
     fails Refusal | E {
   @creation_schema.check(body) catch why { fail Refusal.wrong_body(why) }
-  @complete(body, ask)
+  @complete(body, :new, ask)
+}
+
+// Returns the full record after a JSON Merge Patch. `ask` is as for `create`.
+pub fn Resource.update<E>(
+  self,
+  stored: json.Tree,
+  patch: json.Tree,
+  ask: fn(Question) -> Answer fails E,
+) -> json.Tree fails Refusal | E {
+  before = @load(stored)
+  @update_schema.check(patch) catch why { fail Refusal.wrong_body(why) }
+  @complete(merged(before, patch), :patched(before, patch), ask)
 }
 
 // Returns a stored record as a response, with its defaults and without its write-only fields.
@@ -47,10 +66,14 @@ fn Resource.load(self, stored: json.Tree) -> json.Tree fails Refusal {
 }
 
 // Adds the defaults and the server's fields. Only then can the deferred rules be checked.
-fn Resource.complete<E>(self, draft: json.Tree, ask: fn(Question) -> Answer fails E) -> json.Tree
-    fails Refusal | E {
+fn Resource.complete<E>(
+  self,
+  draft: json.Tree,
+  origin: Origin,
+  ask: fn(Question) -> Answer fails E,
+) -> json.Tree fails Refusal | E {
   var path = ""
-  record = @master.with_answers(@master.filled(draft, @shape), @shape, edit path, ask)
+  record = @master.with_answers(@master.filled(draft, @shape), @shape, origin, edit path, ask)
   @record_schema.check(record) catch why { fail Refusal.wrong_result(why) }
   record
 }

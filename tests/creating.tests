@@ -9,8 +9,12 @@ test "create fills in defaults, and asks about the lines before the order" {
   var server = OrderServer { next_id: 1 }
   record = orders().create(parse(order_body), question => server.answer(question))
   expect record.json() == first_order
-  expect server.asked
-    == ["Line.id at '/lines/0'", "Line.id at '/lines/1'", "Order.id at ''", "Order.status at ''"]
+  expect server.asked == [
+    "new Line.id at '/lines/0'",
+    "new Line.id at '/lines/1'",
+    "new Order.id at ''",
+    "new Order.status at ''",
+  ]
 }
 
 test "the server sees its answers about the children, and gives its own fields whole" {
@@ -78,7 +82,7 @@ test "the server is asked about an object that a default makes, at an escaped pa
   var server = OrderServer { next_id: 7 }
   record = master.resource("User").create(parse(`{}`), question => server.answer(question))
   expect record.json() == `{"a/~b":{"id":7,"lang":"en"}}`
-  expect server.asked == ["Prefs.id at '/a~1~0b'"]
+  expect server.asked == ["new Prefs.id at '/a~1~0b'"]
 }
 
 data OutOfIds {}

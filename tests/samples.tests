@@ -52,8 +52,9 @@ pub const first_order: Text =
 pub data OrderServer { next_id: Int, asked: List<Text> = [] }
 
 pub fn OrderServer.answer(edit self, question: Question) -> Answer {
-  @asked.push("{question.type_name}.{question.field_name} at '{question.path}'")
-  if question.field_name != "id" { return :leave }
+  Question { type_name, field_name, path, change, .. } = question
+  @asked.push("{change} {type_name}.{field_name} at '{path}'")
+  if field_name != "id" or change != :new { return :leave }
 
   @next_id += 1
   :value(json.from_int(@next_id - 1))
@@ -87,7 +88,11 @@ pub fn answer_for_folder(question: Question) -> Answer {
       sizes = children.values.sum(child => child.get("size")?.as_int() else panic("no size"))
       :value(json.from_int(1 + sizes))
     }
-    "audit" => if question.path == "" { :value(parse(`{"ip":"x"}`)) } else { :leave }
+    "audit" => if question.path == "" and question.change == :new {
+      :value(parse(`{"ip":"x"}`))
+    } else {
+      :leave
+    }
     else => panic("the server was asked about {question.field_name}")
   }
 }
