@@ -6,7 +6,7 @@ import ./helpers { parse, passes }
 import ./worlds { World }
 
 // MergePatch, from section 2 of RFC 7396. It knows nothing of the master.
-fn merged(target: Tree, patch: Tree) -> Tree {
+pub fn merged(target: Tree, patch: Tree) -> Tree {
   :object(members) = patch else return patch
   var made = if target is :object(_) { copy target } else { json.from_members([]) }
   for at, name in members.names {
@@ -33,7 +33,7 @@ test "the model merges as RFC 7396 does" {
 
 // Returns a body with no record in mind. Its values fit, but it may leave out or remove any field
 // that has no default, and may break any rule.
-fn random_body(world: World, shape: Shape, view: View, depth: Int, edit rng: Rng) -> Tree {
+pub fn random_body(world: World, shape: Shape, view: View, depth: Int, edit rng: Rng) -> Tree {
   var made = json.from_members([])
   match world.resolve(shape) {
     :scalar(_) => return world.value(shape, :null, 0, edit rng)
