@@ -55,7 +55,7 @@ fn Master.with_answers<E>(
   // can't have a cycle of aliases.
   path_size = path.size
   match (shape, value) {
-    (:scalar(_), _) => value
+    (:scalar(_), _) => copy value
     (:list(inner, _), :list(items)) => {
       var made = List<json.Tree>()
       for index, item in items {

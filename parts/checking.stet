@@ -12,23 +12,31 @@ Invalid is Shown {
 
 // Fails with the first problem that it finds. It doesn't check the format of a text.
 pub fn Schema.check(self, value: json.Tree) fails Invalid {
-  check_value(value, :reference(@root), @definitions)
+  check_whole(value, :reference(@root), @definitions)
 }
 
-fn check_value(value: json.Tree, form: Form, definitions: Map<Text, Definition>) fails Invalid {
+fn check_whole(value: json.Tree, form: Form, definitions: Map<Text, Definition>) fails Invalid {
+  check_value(value, form, definitions) catch e {
+    var path = ""
+    for step in reverse e.steps { path.add("/{pointer_step(step)}") }
+    fail Invalid { path, problem: e.problem }
+  }
+}
+
+fn check_value(value: json.Tree, form: Form, definitions: Map<Text, Definition>) fails Flaw {
   // allow(may-not-terminate): each call goes into the value or the form, or follows an alias, and
   // a master can't have a cycle of aliases.
   match form {
     :scalar(scalar) => check_scalar(value, scalar)
     :list(item_form, size) => {
-      :list(items) = value else fail invalid("must be an array")
+      :list(items) = value else fail flaw("must be an array")
       check_count(items.size, size, "item")
       for index, item in items {
         check_value(item, item_form, definitions) catch e { fail e.inside("{index}") }
       }
     }
     :map(value_form) => {
-      :object(members) = value else fail invalid("must be an object")
+      :object(members) = value else fail flaw("must be an object")
       for index, key in members.names {
         check_value(members.values[index], value_form, definitions) catch e { fail e.inside(key) }
       }
@@ -45,15 +53,15 @@ fn check_value(value: json.Tree, form: Form, definitions: Map<Text, Definition>)
 }
 
 fn check_members(value: json.Tree, described: ObjectForm, definitions: Map<Text, Definition>)
-    fails Invalid {
-  :object(members) = value else fail invalid("must be an object")
+    fails Flaw {
+  :object(members) = value else fail flaw("must be an object")
   var known_count = 0
   for property in described.properties {
     if value.get(property.name) is some(member) {
       known_count += 1
       check_value(member, property.form, definitions) catch e { fail e.inside(property.name) }
     } else if property.is_required {
-      fail invalid("is required").inside(property.name)
+      fail flaw("is required").inside(property.name)
     }
   }
 
@@ -61,60 +69,60 @@ fn check_members(value: json.Tree, described: ObjectForm, definitions: Map<Text,
     known = Set.of(described.properties.map(property => property.name))
     extra =
       members.names.first_where(name => not known.has(name)) else panic("a member wasn't counted")
-    fail invalid("isn't allowed").inside(extra)
+    fail flaw("isn't allowed").inside(extra)
   }
 
   if described.conflicts.first_where(conflict => conflict.applies_to(value)) is some(conflict) {
-    fail invalid(conflict.advice())
+    fail flaw(conflict.advice())
   }
 }
 
-fn check_scalar(value: json.Tree, scalar: Scalar) fails Invalid {
+fn check_scalar(value: json.Tree, scalar: Scalar) fails Flaw {
   match scalar {
     :text(length, _) => {
-      :text(content) = value else fail invalid("must be a string")
+      :text(content) = value else fail flaw("must be a string")
       check_count(content.char_count(), length, "character")
     }
     :choice(options) => if not (value is :text(content) and options.has(content)) {
-      fail invalid("must be one of {options.map(option => json.quote(option)).join(", ")}")
+      fail flaw("must be one of {options.map(option => json.quote(option)).join(", ")}")
     }
     :integer(range) => {
-      :number(amount) = value else fail invalid("must be an integer")
-      if not is_whole(amount) { fail invalid("must be an integer") }
+      :number(amount) = value else fail flaw("must be an integer")
+      if not is_whole(amount) { fail flaw("must be an integer") }
       check_range(amount, range, json.from_int)
     }
     :number(range) => {
-      :number(amount) = value else fail invalid("must be a number")
+      :number(amount) = value else fail flaw("must be a number")
       check_range(amount, range, json.from_float)
     }
-    :boolean => if value is not :bool(_) { fail invalid("must be true or false") }
+    :boolean => if value is not :bool(_) { fail flaw("must be true or false") }
   }
 }
 
-fn check_count(count: Size, bounds: Bounds<Size>, noun: Str) fails Invalid {
+fn check_count(count: Size, bounds: Bounds<Size>, noun: Str) fails Flaw {
   if bounds.min is some(low) and count < low {
-    fail invalid("must have at least {low.with_noun(noun, "{noun}s")}")
+    fail flaw("must have at least {low.with_noun(noun, "{noun}s")}")
   }
 
   if bounds.max is some(high) and count > high {
-    fail invalid("must have at most {high.with_noun(noun, "{noun}s")}")
+    fail flaw("must have at most {high.with_noun(noun, "{noun}s")}")
   }
 }
 
 // Each bound is compared as the JSON Schema spells it, so nothing is rounded.
-fn check_range<T>(amount: json.Number, range: Bounds<T>, write: fn(T) -> json.Tree) fails Invalid {
+fn check_range<T>(amount: json.Number, range: Bounds<T>, write: fn(T) -> json.Tree) fails Flaw {
   if range.min is some(low) and compare(amount, write(low)) < 0 {
-    fail invalid("must be at least {write(low).json()}")
+    fail flaw("must be at least {write(low).json()}")
   }
 
   if range.max is some(high) and compare(amount, write(high)) > 0 {
-    fail invalid("must be at most {write(high).json()}")
+    fail flaw("must be at most {write(high).json()}")
   }
 }
 
-fn compare(amount: json.Number, bound: json.Tree) -> Int fails Invalid {
+fn compare(amount: json.Number, bound: json.Tree) -> Int fails Flaw {
   :number(limit) = bound else panic("a master's bounds are finite")
-  amount.compare(limit) else fail invalid("has too long an exponent to compare")
+  amount.compare(limit) else fail flaw("has too long an exponent to compare")
 }
 
 // As in JSON Schema, 1.0 and 1e3 are whole numbers.
@@ -132,8 +140,13 @@ fn is_whole(amount: json.Number) -> Bool {
   shift > last_nonzero - integral.size
 }
 
-fn invalid(problem: Str) -> Invalid { Invalid { path: "", problem } }
+// A problem on its way out of a value. The steps are innermost first, since adding to the front of
+// a path at each level would take quadratic time.
+data Flaw { steps: List<Text>, problem: Text }
 
-fn Invalid.inside(take self, step: Str) -> Invalid {
-  Invalid { ..self, path: "/{pointer_step(step)}{@path}" }
+fn flaw(problem: Str) -> Flaw { Flaw { steps: [], problem } }
+
+fn Flaw.inside(take self, step: Str) -> Flaw {
+  @steps.push(step)
+  self
 }

@@ -16,7 +16,7 @@ fn Master.filled(self, value: json.Tree, shape: Shape) -> json.Tree {
       :alias(target) => @filled(value, target)
       :object(described) => @filled_object(value, described)
     }
-    else => value
+    else => copy value
   }
 }
 

@@ -7,7 +7,7 @@ fn Master.without_write_only(self, value: json.Tree, shape: Shape) -> json.Tree 
   // can't have a cycle of aliases.
   var made = json.from_members([])
   match (shape, value) {
-    (:scalar(_), _) => return value
+    (:scalar(_), _) => return copy value
     (:list(inner, _), :list(items)) =>
       return :list(items.map(item => @without_write_only(item, inner)))
     (:map(inner), :object(members)) => for at, key in members.names {

@@ -111,7 +111,7 @@ fn Master.check_values(self) {
     for _, member in described.fields {
       value = member.default else continue
       form = member.shape.form(:creation, @names)
-      check_value(value, form, definitions) catch why {
+      check_whole(value, form, definitions) catch why {
         fail Mistake.bad_default("{type_name}.{member.name}", why)
       }
     }
@@ -119,7 +119,7 @@ fn Master.check_values(self) {
     for rule in described.rules {
       :needs_when(name, value, _) = rule else continue
       form = described.field(name).shape.form(:creation, @names)
-      check_value(value.tree(), form, definitions) catch why {
+      check_whole(value.tree(), form, definitions) catch why {
         fail Mistake.bad_rule_value("{type_name}.{name}", why)
       }
     }
