@@ -10,6 +10,7 @@ part parts/forms, parts/carrying, parts/deferring, parts/sharing
 part parts/writing, parts/checking
 part parts/resources, parts/filling, parts/merging, parts/asking, parts/hiding
 part parts/promises, parts/meaning, parts/places, parts/verdicts, parts/definitions, parts/laws
+part parts/paths
 
 // A description that has been checked. Every name in it refers to something.
 pub type Master { types: Map<Text, Body>, names: Names }

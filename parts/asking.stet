@@ -51,14 +51,20 @@ fn Master.with_answers<E>(
   edit path: Text,
   ask: fn(Question) -> Answer fails E,
 ) -> json.Tree fails E {
+  claim if succeeds { @keeps_unassigned(value, result, shape) }
+
+  path_size = path.size
+
   // allow(may-not-terminate): each call goes into the value, or follows an alias, and a master
   // can't have a cycle of aliases.
-  path_size = path.size
   match (shape, value) {
     (:scalar(_), _) => copy value
     (:list(inner, _), :list(items)) => {
       var made = List<json.Tree>()
       for index, item in items {
+        invariant made.size == index
+          and every i in 0..index { @keeps_unassigned(items[i], made[i], inner) }
+
         path.add("/{index}")
         made.push(@with_answers(item, inner, origin.inside_list(), edit path, ask))
         path.truncate(path_size)
@@ -69,6 +75,10 @@ fn Master.with_answers<E>(
     (:map(inner), :object(members)) => {
       var made = json.from_members([])
       for at, key in members.names {
+        invariant made is :object(_) and every done in members.names[..at] {
+          @keeps_unassigned_member(value, made, done, inner)
+        }
+
         path.add("/{pointer_step(key)}")
         answered =
           @with_answers(members.values[at], inner, origin.inside_member(key), edit path, ask)
@@ -96,10 +106,22 @@ fn Master.object_with_answers<E>(
   edit path: Text,
   ask: fn(Question) -> Answer fails E,
 ) -> json.Tree fails E {
+  claim if succeeds {
+    value is :object(_)
+      and result is :object(_)
+      and every name: Text { @keeps_unassigned_field(value, result, name, described) }
+  }
+
+  :object(members) = value else panic("the value was checked against its shape")
   path_size = path.size
   var made = json.from_members([])
-  for name, member in described.fields {
-    given = value.get(name) else continue
+  for at, name in members.names {
+    invariant made is :object(_) and every done in members.names[..at] {
+      @keeps_unassigned_field(value, made, done, described)
+    }
+
+    member = described.fields.get(name) else panic("the value has no unknown members")
+    given = members.values[at]
     if member.is_server_assigned {
       _ = made.put(name, given)  // The server gives this whole, so it's asked nothing inside.
     } else {
@@ -113,6 +135,9 @@ fn Master.object_with_answers<E>(
   }
 
   for name, member in described.fields {
+    invariant made is :object(_)
+      and every done: Text { @keeps_unassigned_field(value, made, done, described) }
+
     if not member.is_server_assigned { continue }
 
     match ask(Question {
@@ -136,12 +161,32 @@ fn Master.object_with_answers<E>(
 
 // The members are moved. Copying them at each level would take quadratic time in a deep record.
 fn Object.in_order(self, take value: json.Tree) -> json.Tree {
-  var made = json.from_members([])
+  claim result is :object(_)
+    and every name, _ in @fields { result.member_named(name) == (old value).member_named(name) }
+
+  var loose = members_of(value), made = json.from_members([])
   for name, _ in @fields {
-    if value.edit_at([name], member => replace(edit member, :null)) is some(member) {
-      _ = made.put(name, member)
+    invariant made is :object(_) and every each, _ in @fields {
+      if _rest.has(each) {
+        loose.get(each) == (old value).member_named(each) and made.member_named(each) is none
+      } else {
+        made.member_named(each) == (old value).member_named(each)
+      }
     }
+
+    if loose.swap_remove(name) is some(member) { _ = made.put(name, member) }
   }
 
   made
+}
+
+fn members_of(take value: json.Tree) -> Map<Text, json.Tree> {
+  claim every name: Text { result.get(name) == (old value).member_named(name) }
+
+  var found = Map<Text, json.Tree>()
+  if edit value is :object(members) {
+    members.edit_each((name, member) => found[name] = replace(edit member, :null))
+  }
+
+  found
 }

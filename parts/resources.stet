@@ -11,6 +11,13 @@ pub type Resource {
 }
 
 pub fn Master.resource(self, name: Str) -> Resource fails UnknownResource {
+  // So what's proved of a resource is proved of this master's type, and of its full record.
+  claim if succeeds {
+    identical(result.master, self)
+      and result.shape == :named(name)
+      and identical(result.record_schema, @derive(name, :record))
+  }
+
   Resource {
     master: self,
     shape: named(name),
@@ -37,6 +44,8 @@ Refusal is Shown {
 // on.
 pub fn Resource.create<E>(self, body: json.Tree, ask: fn(Question) -> Answer fails E) -> json.Tree
     fails Refusal | E {
+  claim if succeeds { @record_schema.check(result) returns _ }
+
   @creation_schema.check(body) catch why { fail Refusal.wrong_body(why) }
   @complete(body, :new, ask)
 }
@@ -48,6 +57,19 @@ pub fn Resource.update<E>(
   patch: json.Tree,
   ask: fn(Question) -> Answer fails E,
 ) -> json.Tree fails Refusal | E {
+  claim if succeeds { @record_schema.check(result) returns _ }
+
+  // It keeps all that's stored, apart from what the patch reaches and the server's fields.
+  claim if succeeds {
+    every path: List<Step> {
+      every steps: Int {
+        if not is_patched(patch, path) and @master.hides(@shape, path, :update, steps) == false {
+          keeps(stored, result, path)
+        }
+      }
+    }
+  }
+
   before = @load(stored)
   @update_schema.check(patch) catch why { fail Refusal.wrong_body(why) }
   @complete(merged(before, patch), :patched(before, patch), ask)
@@ -55,6 +77,19 @@ pub fn Resource.update<E>(
 
 // Returns a stored record as a response, with its defaults and without its write-only fields.
 pub fn Resource.show(self, stored: json.Tree) -> json.Tree fails Refusal {
+  // Nothing is at or inside a write-only field, and all else that's stored is there.
+  claim if succeeds {
+    every path: List<Step> {
+      every steps: Int {
+        match @master.hides(@shape, path, :response, steps) {
+          some(true) => value_at(result, path) is none
+          some(false) => keeps(stored, result, path)
+          none => true
+        }
+      }
+    }
+  }
+
   @master.without_write_only(@load(stored), @shape)
 }
 

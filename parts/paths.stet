@@ -1,0 +1,145 @@
+// What's at each path of a record, and what may change it. It's only here for the proofs.
+part of schemaviews
+
+type Step = member(Text) | item(Int)
+
+spec fn child(value: json.Tree, step: Step) -> json.Tree? {
+  match step {
+    :member(name) => value.member_named(name)
+    :item(index) => if value is :list(items) and 0 <= index < items.size {
+      items[index]
+    } else {
+      none
+    }
+  }
+}
+
+spec fn value_at(value: json.Tree, path: [Step]) -> json.Tree? {
+  decreases path.size
+
+  if path.is_empty() { return value }
+  value_at(try child(value, path[0]), path[1..])
+}
+
+// Whether two values are the same, apart from what's inside them, which has paths of its own.
+spec fn is_same_outside(a: json.Tree, b: json.Tree) -> Bool {
+  match a {
+    :list(items) => b is :list(others) and others.size == items.size
+    :object(_) => b is :object(_)
+    else => identical(a, b)
+  }
+}
+
+// Whether `after` still has whatever `before` has at the path.
+spec fn keeps(before: json.Tree, after: json.Tree, path: [Step]) -> Bool {
+  some(was) = value_at(before, path) else return true
+  value_at(after, path) is some(now) and is_same_outside(was, now)
+}
+
+// Whether the path leads to or through a field that's off limits to the view. It's none if that
+// takes more steps to tell. Aliases have no cycles, so some number of steps is always enough.
+spec fn Master.hides(self, shape: Shape, path: [Step], view: View, steps: Int) -> Bool? {
+  decreases steps
+
+  if path.is_empty() { return false }
+  if steps <= 0 { return none }
+  match shape {
+    :scalar(_) => false
+    :list(inner, _) | :map(inner) => @hides(inner, path[1..], view, steps - 1)
+    :named(type_name) => match @types.get(type_name) {
+      some(:alias(target)) => @hides(target, path, view, steps - 1)
+      some(:object(described)) => {
+        :member(name) = path[0] else return false
+        member = described.fields.get(name) else return false
+        if is_off_limits(member, view) {
+          true
+        } else {
+          @hides(member.shape, path[1..], view, steps - 1)
+        }
+      }
+      none => false
+    }
+  }
+}
+
+// Whether `shown` has just what `full` has, less its write-only fields.
+spec fn Master.is_shown_as(self, full: json.Tree, shown: json.Tree, shape: Shape) -> Bool {
+  every path: List<Step> {
+    every steps: Int {
+      match @hides(shape, path, :response, steps) {
+        some(true) => value_at(shown, path) is none
+        some(false) => keeps(full, shown, path) and keeps(shown, full, path)
+        none => true
+      }
+    }
+  }
+}
+
+// Whether the patch has something at the path, or replaces or removes a value on the way there.
+spec fn is_patched(patch: json.Tree, path: [Step]) -> Bool {
+  decreases path.size
+
+  if path.is_empty() or patch is not :object(_) { return true }
+  :member(name) = path[0] else return true
+  patch.member_named(name) is some(inner) and is_patched(inner, path[1..])
+}
+
+spec fn keeps_all(before: json.Tree, after: json.Tree) -> Bool {
+  every path: List<Step> { keeps(before, after, path) }
+}
+
+spec fn keeps_unpatched(before: json.Tree, after: json.Tree, patch: json.Tree) -> Bool {
+  every path: List<Step> { is_patched(patch, path) or keeps(before, after, path) }
+}
+
+// Whether `after` has all that `before` has, apart from the server's fields.
+spec fn Master.keeps_unassigned(self, before: json.Tree, after: json.Tree, shape: Shape) -> Bool {
+  every path: List<Step> {
+    every steps: Int {
+      if @hides(shape, path, :update, steps) == false { keeps(before, after, path) }
+    }
+  }
+}
+
+// The same, for one member
+
+spec fn keeps_member(before: json.Tree, after: json.Tree, name: Str) -> Bool {
+  some(was) = before.member_named(name) else return true
+  after.member_named(name) is some(now) and keeps_all(was, now)
+}
+
+spec fn keeps_unpatched_member(
+  before: json.Tree,
+  after: json.Tree,
+  patch: json.Tree,
+  name: Str,
+) -> Bool {
+  some(was) = before.member_named(name) else return true
+  match patch.member_named(name) {
+    none => after.member_named(name) == was
+    some(:null) => true
+    some(inner) => after.member_named(name) is some(now) and keeps_unpatched(was, now, inner)
+  }
+}
+
+spec fn Master.keeps_unassigned_member(
+  self,
+  before: json.Tree,
+  after: json.Tree,
+  name: Str,
+  shape: Shape,
+) -> Bool {
+  some(was) = before.member_named(name) else return true
+  after.member_named(name) is some(now) and @keeps_unassigned(was, now, shape)
+}
+
+spec fn Master.keeps_unassigned_field(
+  self,
+  before: json.Tree,
+  after: json.Tree,
+  name: Str,
+  described: Object,
+) -> Bool {
+  member = described.fields.get(name) else return before.member_named(name) is none
+  member.is_server_assigned or @keeps_unassigned_member(before, after, name, member.shape)
+}
