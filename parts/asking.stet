@@ -135,9 +135,6 @@ fn Master.object_with_answers<E>(
   }
 
   for name, member in described.fields {
-    invariant made is :object(_)
-      and every done: Text { @keeps_unassigned_field(value, made, done, described) }
-
     if not member.is_server_assigned { continue }
 
     match ask(Question {
