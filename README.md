@@ -1,11 +1,11 @@
 # schemaviews
-Describe a resource once, and get its creation, update and response schemas, as data or as JSON Schema 2020-12. Each view carries over the rules that make sense in it, and lists those that have to wait for the full record.
+Describe a resource once, and get its creation, update and response schemas, as data or as JSON Schema 2020-12. Each view carries over the rules that make sense in it, and lists those that have to wait for the full record. The same description then creates, updates and shows the resource's records.
 
 Add the package with `stet add DIR you/schemaviews`, where DIR is this folder. Then:
 
 ```stet
 import json
-import you/schemaviews { Master, field, integer, list, named, object, text }
+import you/schemaviews { Answer, Master, Question, field, integer, list, named, object, text }
 
 fn main() {
   fields = [
@@ -23,13 +23,24 @@ fn main() {
   Console.print(creation.json_schema().json())
   for rule in creation.deferred { Console.print("{rule}") }  // User: id is required (…)
 
-  var user = json.parse(`{"phone": "555-0100", "password": "open sesame"}`).tree()
-  creation.check(user)
+  users = master.resource("User")  // Make this once, and use it for every request.
+  var last_id = 0
 
-  // Assemble the full record, and then check it, which covers every deferred rule.
-  _ = user.put("id", json.from_int(1))
-  _ = user.put("language", :text("en"))
-  master.derive("User", :record).check(user)
+  body = json.parse(`{"phone": "555-0100", "password": "open sesame"}`).tree()
+  created = users.create(body, question => assign_id(question, edit last_id))
+
+  patch = json.parse(`{"language": "nl"}`).tree()
+  updated = users.update(created, patch, question => assign_id(question, edit last_id))
+
+  // Store the full record, and only ever send what `show` returns.
+  Console.print(users.show(updated).json())  // {"id":1,"phone":"555-0100","language":"nl"}
+}
+
+// The server is asked about each of its fields, which here is just `id`.
+fn assign_id(question: Question, edit last_id: Int) -> Answer {
+  if question.change != :new { return :leave }
+  last_id += 1
+  :value(json.from_int(last_id))
 }
 ```
 
@@ -46,7 +57,7 @@ A master is a list of named types: `object(name, fields, rules)`, or `alias(name
 | `server_assigned()` | refused | refused | by its other marks | by its other marks |
 | `write_only()` | by its other marks | by its other marks | refused | by its other marks |
 
-An update is a JSON Merge Patch: objects and maps are merged, and a list is replaced whole, with items as at creation. `:record` is the full record, for the server's own use. Putting that record together, and taking the write-only fields out of a response, is left to you. Fill in the defaults after an update too, since it may make a new object.
+An update is a JSON Merge Patch: objects and maps are merged, and a list is replaced whole, with items as at creation. `:record` is the full record, for the server's own use.
 
 | Rule | In the full record |
 |-|-|
@@ -71,6 +82,30 @@ Views share a named type unless it differs, at any depth. A response has the pla
 
 A deferred rule still refuses a body that's sure to break it. If at most one of `a`, `b` and a server-assigned `id` may be present, a creation with both `a` and `b` is refused at once. If `id` is required, so is one with either. Each rule is judged by itself, so what only follows from several together may wait for the full record.
 
+## Creating, updating and showing records
+`master.resource(name)` derives the schemas that it needs once, and returns a `Resource`.
+
+| Method | What it returns |
+|-|-|
+| `create(body, ask)` | The full record: the body, with its defaults and the server's fields. |
+| `update(stored, patch, ask)` | The full record: the stored one merged with the patch, and then completed in the same way. The items of a list that's sent are new, and inherit nothing. |
+| `show(stored)` | The stored record without its write-only fields. |
+
+Defaults are filled in at every depth, even in a value that the server gives. A stored record first gets any that it lacks, and then has to pass as a full record, so a member that the master doesn't know is refused. In a result, an object's members are in the master's order, a map's new keys come last, and numbers keep their spelling. For a given master, a call's time is in proportion to the values that it takes and returns.
+
+`ask` is called once for each server-assigned field of each object in the result, present or not, but not for anything inside such a field. What's inside an object is asked about before the object's own fields. It's given a `Question`:
+
+| Member | What it is |
+|-|-|
+| `type_name`, `field_name` | The field that it's about. |
+| `path` | Where the object is, as a JSON Pointer. |
+| `object` | The object, with its defaults and all earlier answers. |
+| `change` | `:new` if nothing was stored there, or it's inside a list that was sent. `:patched` if it was stored and the patch has an object there, even an empty one. Otherwise `:untouched`. A default that the stored record lacked counts as stored. |
+
+It answers with `:value(tree)`, `:leave` or `:remove`. It may use ports, and if it fails, so does the call. The record is only checked after the last answer, so `object` may lack a required field, and the call may still be refused after you've given out an id.
+
+A call fails with a `Refusal`, which is `:wrong_stored(why)`, `:wrong_body(why)` or `:wrong_result(why)`, checked in that order. `why` has the `path` and the `problem` that `check` gives. `ask` isn't called if the stored record or the body is wrong. A refusal can name a write-only field or quote a map's key from inside one, so think before you pass it on to a client.
+
 ## What's proved
 These hold of the `root`, `definitions`, `kept` and `deferred` of every call of `derive` that returns. It only fails for an unknown resource. It isn't proved to end, or never to panic.
 
@@ -85,7 +120,14 @@ These hold of the `root`, `definitions`, `kept` and `deferred` of every call of 
 
 The two points about full records take one object at a time, with its own members. They suppose that you leave what was sent as it is, that you fill in the defaults, even of an object that an update makes, and that a stored record has its required fields. They also share the code's own tests of whether a value equals a rule's, and of whether a `Conflict` applies to an object, which are only tested.
 
+These hold of every call of `show` or `update` that returns a value. They aren't proved to return one, to end, or never to panic.
+
+- What `show` returns has nothing at or inside a write-only field, at any depth. It has everything else that the stored record has, in the same place and spelled the same.
+- Whatever the server answers, `update` keeps every stored value that the patch doesn't reach, including write-only ones. That leaves out server-assigned fields, for which it's only tested.
+
 ## What's checked at run time
+`create` and `update` check the resulting record against the `:record` schema on every call, and it's proved that they return no record that this check refuses.
+
 If `derive` reaches one name by two views of a type, as an update can, it checks that their definitions are equal, and panics if they aren't. The proof that a name leads to the right definition rests on that check.
 
 ## What's only tested
@@ -93,6 +135,9 @@ If `derive` reaches one name by two views of a type, as an update can, it checks
 - That a deferred rule still refuses a body that's sure to break it, and that no rule is reported twice.
 - That a response has no definition of a type that only a write-only field leads to.
 - That views share a name exactly when they agree, and what the names are.
+- That what `show` returns passes the response schema, and adds nothing but defaults.
+- That an update keeps a server-assigned field that the server leaves as it is.
+- The rest of what create, update and show do: that they take what they should, apply a body, a patch and each answer, fill in defaults and keep the order, and what the server is asked and a refusal says.
 - Which descriptions `Master.new` refuses, the rest of what the functions that build a description do, and the wording of messages.
 
-The main tests use random masters, with aliases, nested lists and maps, every scalar and defaults of any shape. They compare `check`, and a plain JSON Schema validator, with a model of what each view should take. They also play a server, which applies random creations and merge patches to a stored record.
+The main tests use random masters, with aliases, nested lists and maps, every scalar and defaults of any shape. They compare `check`, and a plain JSON Schema validator, with a model of what each view should take. They also play a server, which applies random creations and merge patches to a stored record, and compare the results, refusals and questions of create, update and show with a slow model's. test/sizes.stet times those on a record with 100,000 children, and on one that's 10,000 levels deep.

@@ -1,6 +1,8 @@
-// Derives the schemas of an account, and checks a sign-up before and after the server's part.
+// Derives the schemas of an account, and then creates, updates and shows one.
 import json
-import schemaviews { Master, View, choice, field, integer, list, named, object, text }
+import schemaviews {
+  Answer, Master, Question, View, choice, field, integer, list, named, object, text,
+}
 
 fn describe() -> Master {
   account = [
@@ -33,15 +35,28 @@ fn main() {
   creation = master.derive("Account", :creation)
   Console.print(json.pretty(creation.json_schema().json()))
 
+  accounts = master.resource("Account")
+  var server = Server {}
   refused = json.parse(`{"phone": "555-0100", "password": "open sesame", "plan": "paid"}`).tree()
-  creation.check(refused) catch problem { Console.print("refused: {problem}") }
+  _ = accounts.create(refused, question => server.answer(question)) catch refusal {
+    Console.print("refused: {refusal}")
+  }
 
-  var account = json.parse(`{"phone": "555-0100", "password": "open sesame"}`).tree()
-  creation.check(account)
+  body = json.parse(`{"phone": "555-0100", "password": "open sesame"}`).tree()
+  var stored = accounts.create(body, question => server.answer(question))
+  Console.print("created {accounts.show(stored).json()}")
 
-  // The server assembles the full record, and only then can the deferred rules be checked.
-  _ = account.put("id", json.from_int(1))
-  _ = account.put("plan", :text("free"))
-  master.derive("Account", :record).check(account)
-  Console.print("saved account 1")
+  patch = json.parse(`{"members": [{"email": "bo@example.com", "password": "swordfish"}]}`).tree()
+  stored = accounts.update(stored, patch, question => server.answer(question))
+  Console.print("updated {accounts.show(stored).json()}")
+}
+
+type Server { last_id: Int = 0 }
+
+// An account's only server-assigned field is its id, which it gets once.
+fn Server.answer(edit self, question: Question) -> Answer {
+  if question.change != :new { return :leave }
+
+  @last_id += 1
+  :value(json.from_int(@last_id))
 }

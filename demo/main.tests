@@ -1,6 +1,6 @@
 import system { FakeLog, FakeStdout }
 
-test "the demo shares Address, and refuses a paid plan with no billing address" {
+test "the demo shares Address, refuses a paid plan with no billing address, and shows no password" {
   var stdout = FakeStdout.new()
   code = with Console = edit stdout, Log = FakeLog.new() { main() }
   expect code == 0
@@ -8,5 +8,9 @@ test "the demo shares Address, and refuses a paid plan with no billing address" 
   printed = stdout.out.utf8_lossy()
   expect printed.contains("creation: AccountCreate, Address\n")
   expect printed.contains("response: Account, Address\n")
-  expect printed.ends_with("must change plan from \"paid\" or have billing\nsaved account 1\n")
+  expect printed.lines().last_items(3) == [
+    `refused: the body is wrong: the value must change plan from "paid" or have billing`,
+    `created {"id":1,"phone":"555-0100","plan":"free"}`,
+    `updated {"id":1,"phone":"555-0100","plan":"free","members":[{"id":2,"email":"bo@example.com","plan":"free"}]}`,
+  ]
 }
