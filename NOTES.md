@@ -1,10 +1,10 @@
 # Notes
 
 ## Open questions
-- **Is an object new if it came from a default that the stored record lacked?** It isn't. The stored record gets its defaults first, so the object counts as stored, and is *untouched* or *patched*. A server that only gives ids to new objects gives it none. If its type has a required, server-assigned field with no default, the old record is refused as a wrong stored record until it's migrated. The alternative is for an update to call such an object new, and to ask the server before checking it.
+None.
 
 ## Rules that must always hold
-1. A write-only field never appears in a response schema, at any depth.
+1. A write-only field never appears in a response schema, at any depth, even inside a default.
 2. A client is never required to send a server-assigned field.
 3. Every master rule is either kept in a view or listed as deferred.
 4. A rule that's reported as kept needs no second check: if a body passes its schema and the deferred rules hold, the full record keeps every rule.
@@ -22,6 +22,8 @@
 - A field that's both server-assigned and write-only is only in the full record.
 - A field that's both required and defaulted counts as defaulted. Null can't remove it, or reset it to its default.
 - An object inside a default gets its own defaults too, so a default may not need itself. A Node's `children` can default to `[]`, but not to `[{}]`.
+- The response's and the full record's schemas give each default with the defaults inside it filled in, in the order and spelling of a result. The field is still required. A creation gives a default just as it was described, and an update gives none, except in a list's items.
+- A response's default has no write-only field, whether that was described in it or comes from a default inside it. So it's what show would return there. The full record's default has them all.
 - Limits on a value, such as a text's length, go wherever their field does, and aren't listed as kept or deferred.
 - A rule that names a field which the view leaves out is always deferred. If that field is required or defaulted, the view counts it as present, but assumes nothing about its value. So if a required, server-assigned `id` needs `name`, a creation has to send `name`.
 - A rule is reported once for its type. If the type occurs in several places, the rule is deferred when any of them defers it, with the first reason found.
@@ -34,6 +36,7 @@
 - The server is asked exactly once about each server-assigned field of each object in the result, present or not, but about nothing inside such a field. What's inside an object comes before the object's own fields. Otherwise the order is that of the result.
 - The server sees the object with its defaults and all earlier answers, in the master's order. Nothing checks the object or an answer until the last one is in.
 - An object is *new* if nothing was stored there or it's inside a list that was sent, *patched* if it was stored and the patch has an object there, even an empty one, and otherwise *untouched*.
+- An object from a default that the stored record lacked counts as stored, so it's *untouched* or *patched*, and never *new*. A server that only gives ids to new objects gives it none.
 - A field that the server removes doesn't get its default back, so removing a required or defaulted one fails the final check. So does answering with null.
 - A failure names the stored record, the body or the resulting record, checked in that order. The server is asked nothing if either of the first two is refused. If asking the server fails, the call stops with that failure.
 - In every result, an object's members are in the master's order. A map keeps its order, with new keys last, in the order sent. Numbers keep their spelling.
@@ -43,5 +46,7 @@
 - An update can't keep a list's items. A client can neither send an item's server-assigned `id` nor read its write-only fields, so the items of a list that's sent are new, and inherit nothing. A map by id avoids that.
 - Rules that can't be met aren't refused. No full record passes rules that contradict each other, or a type that requires itself. And if exactly one of `card` and `cash` is present, a default for `card` means that `cash` can never be sent.
 - A default has to be a value that a client could have sent at creation. So even the default of a server-assigned field can't hold server-assigned fields.
+- The server is asked nothing when a schema is derived, so a default in the response's or the full record's schema may lack a required field that the server assigns. It's given all the same, though it doesn't pass that schema.
+- If a stored record lacks a default that holds an object with a required, server-assigned field that has no default, it's refused as a wrong stored record until it's migrated.
 - A format is only an annotation, as in JSON Schema. So "nope" passes as an email in every view, and nothing is listed as deferred.
 - A rule may have any number of fields, but `together`, `at_most_one` and `exactly_one` are carried over pair by pair, so a schema's size and the time to check each object grow with the square of it. Checking 20,000 objects takes about 0.2 s with 50 fields in the rule, 5 s with 200, and over a minute with 500.
