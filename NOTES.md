@@ -47,6 +47,7 @@ None.
 - Rules that can't be met aren't refused. No full record passes rules that contradict each other, or a type that requires itself. And if exactly one of `card` and `cash` is present, a default for `card` means that `cash` can never be sent.
 - A default has to be a value that a client could have sent at creation. So even the default of a server-assigned field can't hold server-assigned fields.
 - The server is asked nothing when a schema is derived, so a default in the response's or the full record's schema may lack a required field that the server assigns. It's given all the same, though it doesn't pass that schema.
+- Deriving a response or a full record fills in its defaults, write-only parts included, so it takes time and memory in proportion to them. Types that each default two fields to the next type double that at each level. `Master.new` and `resource` fill in none.
 - If a stored record lacks a default that holds an object with a required, server-assigned field that has no default, it's refused as a wrong stored record until it's migrated.
 - A format is only an annotation, as in JSON Schema. So "nope" passes as an email in every view, and nothing is listed as deferred.
 - A rule may have any number of fields, but `together`, `at_most_one` and `exactly_one` are carried over pair by pair, so a schema's size and the time to check each object grow with the square of it. Checking 20,000 objects takes about 0.2 s with 50 fields in the rule, 5 s with 200, and over a minute with 500.

@@ -53,11 +53,13 @@ A master is a list of named types: `object(name, fields, rules)`, or `alias(name
 |-|-|-|-|-|
 | unmarked | optional | optional, and null removes it | optional | optional |
 | `required()` | required | optional | required | required |
-| `defaults_to(value)` | optional, with its default | optional, with no default | required | required |
+| `defaults_to(value)` | optional, with its default | optional, with no default | required, with its default filled in | required, with its default filled in |
 | `server_assigned()` | refused | refused | by its other marks | by its other marks |
 | `write_only()` | by its other marks | by its other marks | refused | by its other marks |
 
 An update is a JSON Merge Patch: objects and maps are merged, and a list is replaced whole, with items as at creation. `:record` is the full record, for the server's own use.
+
+A creation gives a default just as it was described. A response and a full record give it with the defaults inside it filled in, at every depth, and with an object's members in the master's order. A response leaves the write-only fields out of it. The server is asked nothing, so such a default may lack a required field that the server assigns.
 
 | Rule | In the full record |
 |-|-|

@@ -6,7 +6,7 @@ import graph
 import json
 
 part parts/describing, parts/rules, parts/mistakes
-part parts/forms, parts/carrying, parts/deferring, parts/sharing
+part parts/forms, parts/carrying, parts/deferring, parts/sharing, parts/defaults
 part parts/writing, parts/checking
 part parts/resources, parts/filling, parts/merging, parts/asking, parts/hiding
 part parts/promises, parts/meaning, parts/places, parts/verdicts, parts/definitions, parts/laws
@@ -110,6 +110,17 @@ pub fn Master.derive(self, resource: Str, view: View) -> Schema fails UnknownRes
       and every each in result.deferred { @is_rightly_deferred(resource, view, each) }
   }
 
+  var schema = @derive_bare(resource, view)
+  if view is :response | :record {
+    for _, edit definition in schema.definitions { @add_defaults(edit definition, view) }
+  }
+
+  schema
+}
+
+// Derives all of a view but the defaults of a response or a full record. Checking a value doesn't
+// need those, and once they're filled in, they can be far larger than the master.
+fn Master.derive_bare(self, resource: Str, view: View) -> Schema fails UnknownResource {
   if not @types.has(resource) { fail UnknownResource { name: resource } }
 
   start = Variant { type_name: resource, view }

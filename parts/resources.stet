@@ -15,7 +15,7 @@ pub fn Master.resource(self, name: Str) -> Resource fails UnknownResource {
   claim if succeeds {
     identical(result.master, self)
       and result.shape == :named(name)
-      and identical(result.record_schema, @derive(name, :record))
+      and identical(result.record_schema, @derive_bare(name, :record))
   }
 
   Resource {
@@ -23,7 +23,7 @@ pub fn Master.resource(self, name: Str) -> Resource fails UnknownResource {
     shape: named(name),
     creation_schema: @derive(name, :creation),
     update_schema: @derive(name, :update),
-    record_schema: @derive(name, :record),
+    record_schema: @derive_bare(name, :record),
   }
 }
 

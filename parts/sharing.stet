@@ -25,6 +25,9 @@ fn name_variants(types: Map<Text, Body>, separator: Str) -> Names {
 
 // Two views of a type differ if their own contents do, or if they refer to types that differ. The
 // search starts from the first kind and works outward, so a cycle is no difference by itself.
+// It needn't see the defaults of a response or a full record, which aren't yet safe to fill in. A
+// defaulted field already sets those two apart from the requests, and their defaults only differ by
+// a write-only field, whose type differs too.
 fn find_differences(types: Map<Text, Body>) -> Set<Comparison> {
   var plain_names = Names()
   for type_name, _ in types {

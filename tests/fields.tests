@@ -29,12 +29,12 @@ test "an update requires nothing, has no defaults, and can only remove optional 
 
 test "a response leaves out write-only fields, and always has the defaulted ones" {
   schema = users().derive("User", :response)
-  expect outline(schema, schema.root) == "id! email! role! bio"
+  expect outline(schema, schema.root) == `id! email! role!="member" bio`
 }
 
 test "the full record has every field" {
   schema = users().derive("User", :record)
-  expect outline(schema, schema.root) == "id! email! password! hash role! bio"
+  expect outline(schema, schema.root) == `id! email! password! hash role!="member" bio`
 }
 
 test "a field that's both required and defaulted needn't be sent" {

@@ -137,20 +137,3 @@ test "two views share a type exactly when it's the same at every depth" (seed: u
     }
   }
 }
-
-test "each default is written at creation, and none in a response or the full record" (seed: u32) {
-  var rng = random.new(seed)
-  world = World.new(edit rng)
-  for view in [View.creation, View.response, View.record] {
-    schema = world.master().derive(world.resource, view)
-    written = schema.json_definitions("")
-    for name, definition in schema.definitions {
-      described = world.objects.get(definition.type_name) else continue
-      for member in described.fields {
-        default = written.at(name).at("properties").at(member.name).get("default")?.json()
-        is_shown = view == :creation and not member.is_server_assigned
-        expect default == if is_shown { member.default?.json() } else { none }
-      }
-    }
-  }
-}

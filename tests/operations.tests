@@ -41,7 +41,7 @@ fn value_at(value: Tree, path: [Text]) -> Tree? {
 }
 
 // Fills in the defaults, and puts each object's members in the master's order.
-fn tidied(world: World, shape: Shape, value: Tree) -> Tree {
+pub fn tidied(world: World, shape: Shape, value: Tree) -> Tree {
   var made = world.with_defaults(shape, value)
   for place in places(world, shape, made, [], []) {
     edit_place(edit made, place, object => in_order(world, place, edit object))
@@ -151,9 +151,9 @@ fn modeled(world: World, stored: Tree, body: Tree, edit server: Server) -> Text 
   if should_take(world, root, :record, record) { record.json() } else { "wrong result" }
 }
 
-fn modeled_response(world: World, record: Tree) -> Tree {
-  var made = tidied(world, world.root(), record)
-  for place in places(world, world.root(), made, [], []) {
+pub fn modeled_response(world: World, shape: Shape, value: Tree) -> Tree {
+  var made = tidied(world, shape, value)
+  for place in places(world, shape, made, [], []) {
     edit_place(
       edit made,
       place,
@@ -210,7 +210,7 @@ fn serve(seed: u32) -> List<Text> {
     if outcome == "wrong stored" { expect resource.show(stored) fails :wrong_stored(_) }
     if stored is not :null and outcome != "wrong stored" {
       response = resource.show(stored)
-      expect response.json() == modeled_response(world, stored).json()
+      expect response.json() == modeled_response(world, root, stored).json()
       expect passes(response_schema, response)
     }
 

@@ -56,7 +56,7 @@ pub fn World.new(edit rng: Rng) -> World {
 }
 
 // Gives a field of any shape a default, unless that would spoil it or another default.
-fn World.try_default(edit self, type_name: Str, edit rng: Rng) {
+pub fn World.try_default(edit self, type_name: Str, edit rng: Rng) {
   changed = @with_random_default(type_name, edit rng)
   if changed.defaults_fit() and changed.defaults_end() { self = changed }
 }

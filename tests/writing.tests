@@ -64,7 +64,7 @@ test "a type's name is escaped in a reference" {
   expect document.at("$ref").as_text() == "#/$defs/a~1b~0c%20d%25%C3%A9"
 }
 
-test "a default of any shape is written at creation, and in no other view" {
+test "a default of any shape is written in every view but an update" {
   (shape, source) = each(
     (list(integer()), "[1,2]"),
     (list(integer()), "[]"),
@@ -85,6 +85,6 @@ test "a default of any shape is written at creation, and in no other view" {
       .at("value")
       .get("default")
       ?.json()
-    expect default == if view == :creation { source } else { none }
+    expect default == if view == :update { none } else { source }
   }
 }
