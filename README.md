@@ -112,9 +112,11 @@ A call fails with a `Refusal`, which is `:wrong_stored(why)`, `:wrong_body(why)`
 These hold of the `root`, `definitions`, `kept` and `deferred` of every call of `derive` that returns. It only fails for an unknown resource. It isn't proved to end, or never to panic.
 
 - A master has just the types, fields and rules that were described, and marking a field never takes away its `write_only()` or `server_assigned()`.
-- No definition of a response, at any depth, has a write-only field as a property or in a rule, or has a default that could hold one.
+- No definition of a response, at any depth, has a write-only field as a property or in a rule, or has a default with anything at or inside one.
 - No definition of a creation or an update has a server-assigned field as a property or in a rule, so a client is never required to send one.
-- The root is defined, and so is each name that a definition refers to. Wherever a view shows a type, its name leads to that type's definition, with the master's shapes and limits, and with the properties and defaults that the table of marks gives.
+- The root is defined, and so is each name that a definition refers to. Wherever a view shows a type, its name leads to that type's definition, with the master's shapes and limits, and with the properties that the table of marks gives.
+- A creation gives each default as it was described, and an update gives none for what it merges. A response and a full record give one for just the defaulted fields, with all that was described in the same place and spelled the same, apart from a response's write-only fields. Filling in the defaults inside it, and its order, are only tested.
+- Giving those defaults changes nothing else in a schema: no name, form, required field or rule.
 - Each rule of each type that the resource can contain is in `kept` or `deferred`, and no other rule is.
 - A rule in `kept` needs no second check. Wherever its type can be, through any aliases, lists and maps, an object whose members meet its definition gives a full record that keeps the rule.
 - No rule or `required()` makes a definition refuse an object whose full record keeps the rules and has its required and defaulted fields.
@@ -128,7 +130,7 @@ These hold of every call of `show` or `update` that returns a value. They aren't
 - Whatever the server answers, `update` keeps every stored value that the patch doesn't reach, including write-only ones. That leaves out server-assigned fields, for which it's only tested.
 
 ## What's checked at run time
-`create` and `update` check the resulting record against the `:record` schema on every call, and it's proved that they return no record that this check refuses.
+`create` and `update` check the resulting record against the `:record` schema, less its defaults, on every call, and it's proved that they return no record that this check refuses.
 
 If `derive` reaches one name by two views of a type, as an update can, it checks that their definitions are equal, and panics if they aren't. The proof that a name leads to the right definition rests on that check.
 
@@ -136,6 +138,7 @@ If `derive` reaches one name by two views of a type, as an update can, it checks
 - That `check` and the JSON Schema text take just the values that the definitions describe, and so that the points about full records hold of a whole nested body.
 - That a deferred rule still refuses a body that's sure to break it, and that no rule is reported twice.
 - That a response has no definition of a type that only a write-only field leads to.
+- That a response's or a full record's default has the defaults inside it, adds nothing else, and is in the master's order.
 - That views share a name exactly when they agree, and what the names are.
 - That what `show` returns passes the response schema, and adds nothing but defaults.
 - That an update keeps a server-assigned field that the server leaves as it is.

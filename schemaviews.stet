@@ -94,6 +94,14 @@ pub fn Master.derive(self, resource: Str, view: View) -> Schema fails UnknownRes
     every _, definition in result.definitions { @is_safe(definition, view) }
   }
 
+  // A response and a full record give each default, and a response's holds no write-only field.
+  claim if succeeds and view is :response | :record {
+    every _, definition in result.definitions { @gives_defaults(definition, view) }
+  }
+
+  // Giving those defaults changes nothing else.
+  claim if succeeds { result.is_same_but_defaults(@derive_bare(resource, view)) }
+
   // Each rule of each type that the resource can contain is either kept or deferred.
   claim if succeeds {
     every path: List<Text> {
@@ -171,6 +179,10 @@ fn Master.definitions(self, variants: [Variant], view: View) -> Map<Text, Defini
     invariant every done in variants[..at] { @is_defined(done, definitions) }
     invariant every _, definition in definitions {
       @is_safe(definition, view) and @stays_within(definition, variants)
+    }
+
+    invariant view is :creation | :update or every _, definition in definitions {
+      @defines(Variant { type_name: definition.type_name, view }, definition)
     }
 
     // An update can reach one name twice. Sharing isn't proved, so this checks that it was right.

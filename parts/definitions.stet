@@ -2,11 +2,13 @@
 part of schemaviews
 
 // Whether the variant's name has its definition, or an equal one from a view that shares the name.
+// Only a request can reach a name by two views.
 spec fn Master.is_defined(self, variant: Variant, definitions: Map<Text, Definition>) -> Bool {
   @names.get(variant) is some(name)
     and definitions.get(name) is some(found)
     and (@defines(variant, found)
-      or any own: Definition { @defines(variant, own) and found == own })
+      or (variant.view is :creation | :update
+        and any own: Definition { @defines(variant, own) and found == own }))
 }
 
 spec fn Master.defines(self, variant: Variant, definition: Definition) -> Bool {
@@ -39,7 +41,7 @@ spec fn Object.has_conflicts(self, form: ObjectForm, view: View) -> Bool {
   }
 }
 
-// This follows the table of marks in README.md.
+// This follows the table of marks in README.md, and `gives_default` has the rest of it.
 spec fn Field.has_property(self, property: Property, view: View, names: Names) -> Bool {
   if view == :creation {
     property.is_required == (@is_required and @default is none)
@@ -52,7 +54,7 @@ spec fn Field.has_property(self, property: Property, view: View, names: Names) -
       and @shape.has_form(form, view, names)
   } else {
     property.is_required == (view != :update and @is_sure())
-      and property.default is none
+      and (view != :update or property.default is none)
       and @shape.has_form(property.form, view, names)
   }
 }
@@ -70,6 +72,58 @@ spec fn Shape.has_form(self, form: Form, view: View, names: Names) -> Bool {
     }
     :named(type_name) => form is :reference(name) and names.get(Variant { type_name, view }) == name
   }
+}
+
+// The defaults of a response or a full record
+
+spec fn Master.gives_defaults(self, definition: Definition, view: View) -> Bool {
+  :object(form) = definition.content else return true
+  @types.get(definition.type_name) is some(:object(described))
+    and every property in form.properties {
+      described.fields.get(property.name) is some(member)
+        and @gives_default(member, property.default, view)
+    }
+}
+
+// Whether a default is given just if one was described. It has all of that one, except that a
+// response's has nothing at or inside a write-only field.
+spec fn Master.gives_default(self, member: Field, default: json.Tree?, view: View) -> Bool {
+  opaque
+  described = member.default else return default is none
+  given = default else return false
+  if view != :response { return keeps_all(described, given) }
+
+  every path: List<Step> {
+    every steps: Int {
+      match @hides(member.shape, path, :response, steps) {
+        some(true) => value_at(given, path) is none
+        some(false) => keeps(described, given, path)
+        none => true
+      }
+    }
+  }
+}
+
+spec fn Schema.is_same_but_defaults(self, other: Schema) -> Bool {
+  @root == other.root
+    and identical(@kept, other.kept)
+    and identical(@deferred, other.deferred)
+    and @definitions.keys() == other.definitions.keys()
+    and every name, definition in @definitions {
+      other.definitions.get(name) is some(twin) and definition.is_same_but_defaults(twin)
+    }
+}
+
+spec fn Definition.is_same_but_defaults(self, other: Definition) -> Bool {
+  (:object(form), :object(twin)) = (@content, other.content) else return identical(self, other)
+  @type_name == other.type_name
+    and identical(form.conflicts, twin.conflicts)
+    and form.properties.size == twin.properties.size
+    and every at, property in form.properties { property.is_same_but_default(twin.properties[at]) }
+}
+
+spec fn Property.is_same_but_default(self, other: Property) -> Bool {
+  @name == other.name and identical(@form, other.form) and @is_required == other.is_required
 }
 
 // What the definitions refer to

@@ -39,14 +39,12 @@ spec fn Object.is_safe_conflict(self, conflict: Conflict, view: View) -> Bool {
   every condition in conflict.conditions { @may_mention(condition.name, view) }
 }
 
-// A response has no defaults, since one could hold a write-only field of a nested type.
 spec fn Object.is_safe_form(self, form: ObjectForm, view: View) -> Bool {
-  (every property in form.properties {
-    @may_mention(property.name, view) and (view != :response or property.default is none)
-  }) and every conflict in form.conflicts { @is_safe_conflict(conflict, view) }
+  (every property in form.properties { @may_mention(property.name, view) })
+    and every conflict in form.conflicts { @is_safe_conflict(conflict, view) }
 }
 
-// Whether a definition mentions no field that's off limits to the view.
+// Whether no property or rule of a definition is about a field that's off limits to the view.
 spec fn Master.is_safe(self, definition: Definition, view: View) -> Bool {
   :object(form) = definition.content else return true
   @types.get(definition.type_name) is some(:object(described))

@@ -11,7 +11,8 @@ pub type Resource {
 }
 
 pub fn Master.resource(self, name: Str) -> Resource fails UnknownResource {
-  // So what's proved of a resource is proved of this master's type, and of its full record.
+  // So what's proved of a resource is proved of this master's type, and of its full record,
+  // which `derive` is proved only to add defaults to.
   claim if succeeds {
     identical(result.master, self)
       and result.shape == :named(name)
