@@ -145,4 +145,4 @@ If `derive` reaches one name by two views of a type, as an update can, it checks
 - The rest of what create, update and show do: that they take what they should, apply a body, a patch and each answer, fill in defaults and keep the order, and what the server is asked and a refusal says.
 - Which descriptions `Master.new` refuses, the rest of what the functions that build a description do, and the wording of messages.
 
-The main tests use random masters, with aliases, nested lists and maps, every scalar and defaults of any shape. They compare `check`, and a plain JSON Schema validator, with a model of what each view should take. They also play a server, which applies random creations and merge patches to a stored record, and compare the results, refusals and questions of create, update and show with a slow model's. test/sizes.stet times those on a record with 100,000 children, and on one that's 10,000 levels deep.
+The main tests use random masters, with aliases, nested lists and maps, every scalar and defaults of any shape. They compare `check`, and a plain JSON Schema validator, with a model of what each view should take. They also play a server, which applies random creations and merge patches to a stored record, and compare the results, refusals and questions of create, update and show, and each schema's defaults, with a slow model's. test/sizes.stet times those on a record with 100,000 children, and on one that's 10,000 levels deep, and times `derive` with defaults of those sizes.

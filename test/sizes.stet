@@ -1,7 +1,9 @@
-// Creates, updates and shows very wide and very deep records. A call whose time grew with the
-// square of their size would miss its limit.
+// Creates, updates and shows very wide and very deep records, and derives schemas with such
+// defaults. A call whose time grew with the square of their size would miss its limit.
 import json { Tree }
-import schemaviews { Answer, Master, Question, Resource, field, integer, map, named, object, text }
+import schemaviews {
+  Answer, Field, Master, Question, Resource, View, field, integer, map, named, object, text,
+}
 
 const time_limit = 5s
 
@@ -21,6 +23,7 @@ fn main() {
   folders = Master.new([object("Folder", folder), object("Audit", audit)]).resource("Folder")
   try_wide(folders)
   try_deep(folders)
+  try_defaults(folder, audit)
 }
 
 fn try_wide(folders: Resource) {
@@ -57,6 +60,26 @@ fn try_deep(folders: Resource) {
   }
 
   panic("a wrong body was taken")
+}
+
+fn try_defaults(folder: [Field], audit: [Field]) {
+  with_pin = json.from_members([("pin", :text("secret"))])
+  var children = json.from_members([])
+  for n in 0..100_000 { _ = children.put("{n}", with_pin) }
+
+  drive = [
+    field("wide", named("Folder")).defaults_to(folder_of(children)),
+    field("deep", named("Folder")).defaults_to(nested(with_pin)),
+  ]
+
+  master = Master.new([object("Drive", drive), object("Folder", folder), object("Audit", audit)])
+  for (view, pin_count) in [(View.response, 0), (View.record, 100_001)] {
+    start = Clock.monotonic()
+    written = master.derive("Drive", view).json_schema().json()
+    check_time("{view.name} defaults", start)
+    if written.count(`"children":{}`) != 100_001 { panic("a default wasn't filled in") }
+    if written.count("secret") != pin_count { panic("the {view.name} has the wrong pins") }
+  }
 }
 
 const long_name: Text = "n".repeat(10_000)
