@@ -106,28 +106,33 @@ Defaults are filled in at every depth, even in a value that the server gives. A 
 
 It answers with `:value(tree)`, `:leave` or `:remove`. It may use ports, and if it fails, so does the call. The record is only checked after the last answer, so `object` may lack a required field, and the call may still be refused after you've given out an id.
 
-A call fails with a `Refusal`, which is `:wrong_stored(why)`, `:wrong_body(why)` or `:wrong_result(why)`, checked in that order. `why` has the `path` and the `problem` that `check` gives. `ask` isn't called if the stored record or the body is wrong. A refusal can name a write-only field or quote a map's key from inside one, so think before you pass it on to a client.
+A call fails with a `Refusal`, which is `:wrong_stored(why)`, `:wrong_body(why)` or `:wrong_result(why)`, checked in that order. `why` has the `path` and the `problem` that `check` gives. `ask` isn't called if the stored record or the body is wrong. A refusal can name a write-only field, quote a map's key from inside one, or give away its value if a `:needs_when` rule tests it, so think before you pass it on to a client.
 
 ## What's proved
-These hold of the `root`, `definitions`, `kept` and `deferred` of every call of `derive` that returns. It only fails for an unknown resource. It isn't proved to end, or never to panic.
+The proofs are about calls that return. No call is proved to end, or never to panic.
+
+### Schemas
+These hold of a schema as data: its `root`, `definitions`, `kept` and `deferred`. **Writing it as JSON Schema, and checking a value with `check`, are only tested.**
 
 - A master has just the types, fields and rules that were described, and marking a field never takes away its `write_only()` or `server_assigned()`.
-- No definition of a response, at any depth, has a write-only field as a property or in a rule, or has a default with anything at or inside one.
-- No definition of a creation or an update has a server-assigned field as a property or in a rule, so a client is never required to send one.
-- The root is defined, and so is each name that a definition refers to. Wherever a view shows a type, its name leads to that type's definition, with the master's shapes and limits, and with the properties that the table of marks gives.
-- A creation gives each default as it was described, and an update gives none for what it merges. A response and a full record give one for just the defaulted fields, with all that was described in the same place and spelled the same, apart from a response's write-only fields. Filling in the defaults inside it, and its order, are only tested.
-- Giving those defaults changes nothing else in a schema: no name, form, required field or rule.
+- `derive` only fails for an unknown resource.
+- A response has no write-only field, at any depth: not as a property, in a rule or inside a default.
+- A creation or an update has no server-assigned field as a property or in a rule, so a client is never required to send one.
+- Every name in a schema is defined, and leads to the right type, with the master's shapes and limits and the properties that the table of marks gives.
+- A creation gives each default as it was described, and an update gives none outside a list's items.
+- A response and a full record give a default for just the defaulted fields, and that changes nothing else in the schema. The default has all that was described, unchanged, apart from a response's write-only fields. Filling in the defaults inside it is only tested.
 - Each rule of each type that the resource can contain is in `kept` or `deferred`, and no other rule is.
-- A rule in `kept` needs no second check. Wherever its type can be, through any aliases, lists and maps, an object whose members meet its definition gives a full record that keeps the rule.
-- No rule or `required()` makes a definition refuse an object whose full record keeps the rules and has its required and defaulted fields.
-- The reason of each rule in `deferred` is true somewhere in the view. So only an update defers anything if no field is left out, and `:record` never does. It isn't claimed that some body could break each deferred rule.
+- The reason given for deferring a rule is true somewhere in the view, though it may be that no body could break the rule. `:record` defers nothing, and nor does a creation or a response that leaves out no field.
+- A rule in `kept` needs no second check. If an object fits its definition, its full record keeps the rule.
+- No rule or `required()` makes a definition refuse an object whose full record would be valid.
 
-The two points about full records take one object at a time, with its own members. They suppose that you leave what was sent as it is, that you fill in the defaults, even of an object that an update makes, and that a stored record has its required fields. They also share the code's own tests of whether a value equals a rule's, and of whether a `Conflict` applies to an object, which are only tested.
+The last two are proved for one object at a time, wherever it's nested, and only tested for a whole body. They suppose that the full record is made as create and update make it: what was sent is left as it is, the defaults are filled in, and a stored record has its required fields. They also rely on the code that compares a value with a rule's, and that applies a rule to an object, which is only tested.
 
-These hold of every call of `show` or `update` that returns a value. They aren't proved to return one, to end, or never to panic.
+### Records
+- What `show` returns has no write-only field, at any depth. It has everything else that the stored record has, unchanged.
+- `update` keeps every stored value that the patch doesn't reach, including write-only ones. For server-assigned fields, that's only tested. The items of a list that's sent are all replaced.
 
-- What `show` returns has nothing at or inside a write-only field, at any depth. It has everything else that the stored record has, in the same place and spelled the same.
-- Whatever the server answers, `update` keeps every stored value that the patch doesn't reach, including write-only ones. That leaves out server-assigned fields, for which it's only tested.
+It isn't proved that a good record or body is taken. And the proofs of create and update, here and below, are run with this package's own examples of `ask`, and not with yours.
 
 ## What's checked at run time
 `create` and `update` check the resulting record against the `:record` schema, less its defaults, on every call, and it's proved that they return no record that this check refuses.
@@ -135,7 +140,8 @@ These hold of every call of `show` or `update` that returns a value. They aren't
 If `derive` reaches one name by two views of a type, as an update can, it checks that their definitions are equal, and panics if they aren't. The proof that a name leads to the right definition rests on that check.
 
 ## What's only tested
-- That `check` and the JSON Schema text take just the values that the definitions describe, and so that the points about full records hold of a whole nested body.
+- That `check` and the JSON Schema text take just the values that the definitions describe, and that the text has the same properties and defaults. So it's only tested that a response's text has no write-only field.
+- That create and update refuse a body with a server-assigned field, so that a client can't set one.
 - That a deferred rule still refuses a body that's sure to break it, and that no rule is reported twice.
 - That a response has no definition of a type that only a write-only field leads to.
 - That a response's or a full record's default has the defaults inside it, adds nothing else, and is in the master's order.
