@@ -23,3 +23,25 @@ Each was seen, and the worst comes first. README.md or NOTES.md names or implies
 6. **A write-only field's default is published in the creation schema.** A write-only `salt` that defaults to "pepper" has `"default":"pepper"` there. Should README.md warn that such a default is no secret?
 7. **A master that allows no record is accepted.** With defaults for both `card` and `cash`, and a rule that exactly one is present, `Master.new` succeeds and every create fails. With a default for just `card`, `cash` can never be sent. Should `Master.new` refuse at least the first?
 8. **Some masters are slow.** With `exactly_one` of 200 fields, updating 20,000 objects took 7 s. With a choice of 10,000 options, updating 100,000 values took 4 s. With 22 levels of types that each default two fields to the next, deriving the four views took 10 s, and each level doubles that.
+
+## 2027-01-07, of 7f88512
+**No bug was found.** This review looked where the one above didn't, and adds six gaps for the owner.
+
+### What was tried
+All of it went through a separate program that adds the package.
+
+- Each kind of rule on three fields, with every mix of marks and every body, in all four views: 28,672 masters and 7 million checks, against brute force. A view refused a body exactly when no valid record went with it, and no kept rule could be broken.
+- 24,000 random masters, over a third of them with mistakes. Apart from names that clash, `Master.new` refused just those that a new model did. The views of a resource shared its name exactly when their JSON Schemas agreed at every depth. A tenth of the schemas were checked against the 2020-12 metaschema, and passed.
+- 279,000 calls of create, update and show on those masters, with damaged stored records and bodies, answers of the wrong type, and an `ask` that fails partway. Each result, each question, and each refusal's kind and path were the model's.
+- Records 9,900 levels deep with 300,000 values at the bottom, nested through objects, lists, maps and aliases, inside write-only and server-assigned fields, and in tasks. Each call took about 0.1 s or less.
+- Maps of up to 200,000 keys that differ little, as anagrams do, and numbers of 10 million digits. The slowest call took 1.4 s. Keys and texts with NUL, quotes and combining marks came back unchanged.
+
+### Gaps that could hurt a user
+Each was seen, and the worst comes first. The numbers go on from the list above.
+
+9. **A client can make a record that the server can't read back.** A Node has an optional `next`, and `tags` that defaults to `[]`. A body of 100 nested Nodes is within json's default limit of 100 levels, and create takes it. The last Node's `tags` makes the result 101 deep, so `json.parse(…).tree()` and `Tree.read_json` both refuse its text. Should a resource have a limit on depth, or README.md warn of this?
+10. **A number can pass its checks, and still not be readable as one.** With `qty` as `integer(1, 10)` and `price` as `number(min: 0.0)`, create takes `{"qty":2.0,"price":1e999}`. In `ask`, `as_int()` of the first and `as_float()` of the second are both none. So a server that works out a total, and trusts the check, panics or uses its fallback. A plain `integer()` also takes `1e30`. This follows JSON Schema, but should README.md say how to read such a field?
+11. **Whether a patch succeeds can give away a write-only map's keys,** so the safe wording of gap 2 wouldn't be enough. `keys` is a write-only map of objects that require `v`. With `{"keys":{"a":{"v":"s"}}}` stored, the patch `{"keys":{"a":{}}}` succeeds and changes nothing, while `{"keys":{"b":{}}}` fails. Should README.md say that a write-only field can be guessed at in this way?
+12. **A format is never checked, and isn't listed as deferred.** With README.md's `text(format: "email")`, create returns `{"email":"nope"}`. The owner has accepted this, but a server that now leaves its checking to create and update stores such values. Should README.md's section on them say so?
+13. **A refusal's text repeats the client's control characters.** The body `{"x\n2027 admin logged in":1}` fails with a text that holds a real line break, so printing it as the demo does lets a client forge a line of output. Should the text escape its path?
+14. **Memory grows with the number of resources times the size of the master.** A `Resource` for each of 300 types with 15 fields took 360 MB, against under 20 MB for one. When each type also referred to two others, it took 1.3 GB, and 300 resources of 1,000 such types took 4.2 GB and 8 s. Should a master's resources share what they have in common?
