@@ -73,7 +73,7 @@ pub fn World.with_random_default(self, type_name: Str, edit rng: Rng) -> World {
   changed
 }
 
-fn World.fields(self) -> List<Field> { @objects.values().flat_map(each => each.fields) }
+pub fn World.fields(self) -> List<Field> { @objects.values().flat_map(each => each.fields) }
 
 pub fn World.defaults_fit(self) -> Bool {
   @fields().all(member => {
