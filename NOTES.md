@@ -13,6 +13,7 @@ None.
 7. What show returns has no write-only field at any depth, has everything else, and passes the response schema.
 8. Every record that create or update returns passes as a full record, so no deferred rule is skipped.
 9. An update keeps whatever neither the patch nor the server touches, including the fields that a client can't read or can't send.
+10. The client's wording of a refusal never holds anything from a write-only field of the stored record, or of the server's answers.
 
 ## Other rules
 ### Masters and schemas
@@ -39,6 +40,7 @@ None.
 - An object from a default that the stored record lacked counts as stored, so it's *untouched* or *patched*, and never *new*. A server that only gives ids to new objects gives it none.
 - A field that the server removes doesn't get its default back, so removing a required or defaulted one fails the final check. So does answering with null.
 - A failure names the stored record, the body or the resulting record, checked in that order. The server is asked nothing if either of the first two is refused. If asking the server fails, the call stops with that failure.
+- A client is told of a broken rule whose wording leaves out its write-only field. If a required, write-only `pin` needs `login`, it's told "must have login".
 - In every result, an object's members are in the master's order. A map keeps its order, with new keys last, in the order sent. Numbers keep their spelling.
 - For a given master, a call's time grows in proportion to the values that it takes and returns.
 

@@ -34,6 +34,13 @@ fn main() {
 
   // Store the full record, and only ever send what `show` returns.
   Console.print(users.show(updated).json())  // {"id":1,"phone":"555-0100","language":"nl"}
+
+  // Log a refusal as it is, and only ever send what `for_client` returns.
+  wrong = json.parse(`{"phone": null}`).tree()
+  _ = users.update(updated, wrong, question => assign_id(question, edit last_id)) catch refusal {
+    Log.line("{refusal}")
+    Console.print(refusal.for_client())  // the resulting record is wrong: the value must have email…
+  }
 }
 
 // The server is asked about each of its fields, which here is just `id`.
@@ -106,7 +113,16 @@ Defaults are filled in at every depth, even in a value that the server gives. A 
 
 It answers with `:value(tree)`, `:leave` or `:remove`. It may use ports, and if it fails, so does the call. The record is only checked after the last answer, so `object` may lack a required field, and the call may still be refused after you've given out an id.
 
-A call fails with a `Refusal`, which is `:wrong_stored(why)`, `:wrong_body(why)` or `:wrong_result(why)`, checked in that order. `why` has the `path` and the `problem` that `check` gives. `ask` isn't called if the stored record or the body is wrong. A refusal can name a write-only field, quote a map's key from inside one, or give away its value if a `:needs_when` rule tests it, so think before you pass it on to a client.
+A call fails with a `Refusal`, which is `:wrong_stored(why)`, `:wrong_body(why)` or `:wrong_result(why, audience)`, checked in that order. `why` has the `path` and the `problem` that `check` gives. `ask` isn't called if the stored record or the body is wrong.
+
+A refusal has two wordings. **Send the client `refusal.for_client()`,** and keep `"{refusal}"` and `why` for your log, since they can give away what's in a write-only field.
+
+| What's wrong | The client's wording |
+|-|-|
+| The stored record | Just "the stored record is wrong". |
+| The body | The same as the log's. |
+| The result, at or inside a write-only field, or in a wording that names one | Just "the resulting record is wrong". Its `audience` is `:server_only`. |
+| The result, in any other way | The same as the log's. Its `audience` is `:anyone`. |
 
 ## What's proved
 The proofs are about calls that return. No call is proved to end, or never to panic.
@@ -148,6 +164,7 @@ If `derive` reaches one name by two views of a type, as an update can, it checks
 - That views share a name exactly when they agree, and what the names are.
 - That what `show` returns passes the response schema, and adds nothing but defaults.
 - That an update keeps a server-assigned field that the server leaves as it is.
+- That a client's wording holds nothing from a write-only field of the stored record or of the server's answers.
 - The rest of what create, update and show do: that they take what they should, apply a body, a patch and each answer, fill in defaults and keep the order, and what the server is asked and a refusal says.
 - Which descriptions `Master.new` refuses, the rest of what the functions that build a description do, and the wording of messages.
 

@@ -8,7 +8,7 @@ import json
 part parts/describing, parts/rules, parts/mistakes
 part parts/forms, parts/carrying, parts/deferring, parts/sharing, parts/defaults
 part parts/writing, parts/checking
-part parts/resources, parts/filling, parts/merging, parts/asking, parts/hiding
+part parts/resources, parts/refusing, parts/filling, parts/merging, parts/asking, parts/hiding
 part parts/promises, parts/meaning, parts/places, parts/verdicts, parts/definitions, parts/laws
 part parts/paths
 
@@ -205,6 +205,20 @@ UnknownResource is Shown {
 
 fn Master.body(self, type_name: Str) -> read Body {
   @types.get(type_name) else panic("a master's names were checked when it was made")
+}
+
+// Follows aliases, so that a result that's `named` is an object.
+fn Master.resolve(self, shape: Shape) -> read Shape {
+  var found: read Shape = shape
+
+  // allow(may-not-terminate): a master can't have a cycle of aliases.
+  while found is :named(type_name) and @body(type_name) is :alias(target) { found = target }
+  found
+}
+
+fn Master.object(self, type_name: Str) -> read Object {
+  :object(described) = @body(type_name) else panic("aliases were followed first")
+  described
 }
 
 fn Master.define(self, variant: Variant) -> Definition {

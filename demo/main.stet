@@ -1,7 +1,7 @@
 // Derives the schemas of an account, and then creates, updates and shows one.
 import json
 import schemaviews {
-  Answer, Master, Question, View, choice, field, integer, list, named, object, text,
+  Answer, Master, Question, Refusal, View, choice, field, integer, list, named, object, text,
 }
 
 fn describe() -> Master {
@@ -39,7 +39,7 @@ fn main() {
   var server = Server {}
   refused = json.parse(`{"phone": "555-0100", "password": "open sesame", "plan": "paid"}`).tree()
   _ = accounts.create(refused, question => server.answer(question)) catch refusal {
-    Console.print("refused: {refusal}")
+    refuse(refusal)
   }
 
   body = json.parse(`{"phone": "555-0100", "password": "open sesame"}`).tree()
@@ -49,6 +49,16 @@ fn main() {
   patch = json.parse(`{"members": [{"email": "bo@example.com", "password": "swordfish"}]}`).tree()
   stored = accounts.update(stored, patch, question => server.answer(question))
   Console.print("updated {accounts.show(stored).json()}")
+
+  // Only the log may say what's wrong with a write-only field.
+  _ = stored.put("password", :text("short"))
+  _ = accounts.show(stored) catch refusal { refuse(refusal) }
+}
+
+// The console stands for the client.
+fn refuse(refusal: Refusal) {
+  Log.line("refused: {refusal}")
+  Console.print("refused: {refusal.for_client()}")
 }
 
 type Server { last_id: Int = 0 }

@@ -16,11 +16,7 @@ pub fn Schema.check(self, value: json.Tree) fails Invalid {
 }
 
 fn check_whole(value: json.Tree, form: Form, definitions: Map<Text, Definition>) fails Invalid {
-  check_value(value, form, definitions) catch e {
-    var path = ""
-    for step in reverse e.steps { path.add("/{pointer_step(step)}") }
-    fail Invalid { path, problem: e.problem }
-  }
+  check_value(value, form, definitions) catch e { fail e.invalid() }
 }
 
 fn check_value(value: json.Tree, form: Form, definitions: Map<Text, Definition>) fails Flaw {
@@ -73,7 +69,8 @@ fn check_members(value: json.Tree, described: ObjectForm, definitions: Map<Text,
   }
 
   if described.conflicts.first_where(conflict => conflict.applies_to(value)) is some(conflict) {
-    fail flaw(conflict.advice())
+    field_names = conflict.conditions.map(condition => condition.name)
+    fail Flaw { ..flaw(conflict.advice()), field_names }
   }
 }
 
@@ -142,11 +139,21 @@ fn is_whole(amount: json.Number) -> Bool {
 
 // A problem on its way out of a value. The steps are innermost first, since adding to the front of
 // a path at each level would take quadratic time.
-data Flaw { steps: List<Text>, problem: Text }
+data Flaw {
+  steps: List<Text>,
+  problem: Text,
+  field_names: List<Text> = [],  // The fields that the problem names, of the object that has it.
+}
 
 fn flaw(problem: Str) -> Flaw { Flaw { steps: [], problem } }
 
 fn Flaw.inside(take self, step: Str) -> Flaw {
   @steps.push(step)
   self
+}
+
+fn Flaw.invalid(self) -> Invalid {
+  var path = ""
+  for step in reverse @steps { path.add("/{pointer_step(step)}") }
+  Invalid { path, problem: @problem }
 }

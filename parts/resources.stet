@@ -28,19 +28,6 @@ pub fn Master.resource(self, name: Str) -> Resource fails UnknownResource {
   }
 }
 
-// Which value was wrong, and what checking it against its schema found.
-pub type Refusal = wrong_stored(Invalid) | wrong_body(Invalid) | wrong_result(Invalid)
-
-Refusal is Shown {
-  fn text(self) -> Text {
-    match self {
-      :wrong_stored(why) => "the stored record is wrong: {why}"
-      :wrong_body(why) => "the body is wrong: {why}"
-      :wrong_result(why) => "the resulting record is wrong: {why}"
-    }
-  }
-}
-
 // Returns the full record for a body. `ask` gives the server's fields, and its failure is passed
 // on.
 pub fn Resource.create<E>(self, body: json.Tree, ask: fn(Question) -> Answer fails E) -> json.Tree
@@ -110,6 +97,9 @@ fn Resource.complete<E>(
 ) -> json.Tree fails Refusal | E {
   var path = ""
   record = @master.with_answers(@master.filled(draft, @shape), @shape, origin, edit path, ask)
-  @record_schema.check(record) catch why { fail Refusal.wrong_result(why) }
+  check_value(record, :reference(@record_schema.root), @record_schema.definitions) catch found {
+    fail Refusal.wrong_result(found.invalid(), @master.audience(found, @shape))
+  }
+
   record
 }

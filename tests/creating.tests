@@ -61,13 +61,13 @@ test "the server's answers have to give a full record" {
   expect orders().create(parse(order_body), question => {
     is_chosen = question.path == "" and question.field_name == field_name
     if is_chosen { answer } else { server.answer(question) }
-  }) fails :wrong_result(found) and found == why
+  }) fails :wrong_result(found, :anyone) and found == why
 }
 
 test "a member that the master doesn't know is refused in an answer too" {
   expect folders().create(parse(`{}`), question => {
     if question.field_name == "audit" { :value(parse(`{"host":"x"}`)) } else { :value(parse("1")) }
-  }) fails :wrong_result(Invalid { path: "/audit/host", problem: "isn't allowed" })
+  }) fails :wrong_result(Invalid { path: "/audit/host", problem: "isn't allowed" }, :anyone)
 }
 
 test "the server is asked about an object that a default makes, at an escaped path" {

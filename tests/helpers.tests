@@ -1,5 +1,5 @@
 import json
-import schemaviews { ObjectForm, Refusal, Schema }
+import schemaviews { ObjectForm, Schema }
 
 pub fn object_named(schema: Schema, name: Str) -> ObjectForm {
   :object(found) = schema.definitions[name].content else panic("{name} isn't an object")
@@ -33,6 +33,3 @@ pub fn passes(schema: Schema, body: json.Tree) -> Bool {
   schema.check(body) catch _ { return false }
   true
 }
-
-// What a server tells its client. A refusal has only the one wording.
-pub fn told(refusal: Refusal) -> Text { "{refusal}" }

@@ -175,7 +175,7 @@ fn actual(world: World, resource: Resource, stored: Tree, body: Tree, edit serve
     return match refusal {
       :wrong_stored(_) => "wrong stored"
       :wrong_body(_) => "wrong body"
-      :wrong_result(_) => "wrong result"
+      :wrong_result(_, _) => "wrong result"
     }
   }
 

@@ -1,7 +1,9 @@
 // What a refusal says to the server's log, and to its client.
 import json { Tree }
-import schemaviews { Master, Refusal, Resource, field, map, named, object, text }
-import ./helpers { parse, told }
+import schemaviews {
+  Answer, Master, Refusal, Resource, alias, choice, field, list, map, named, object, text,
+}
+import ./helpers { parse }
 
 fn accounts() -> Resource {
   account = [
@@ -25,7 +27,7 @@ fn accounts() -> Resource {
 
 // Returns the server's wording, and then the client's.
 fn wordings(call: fn() -> Tree fails Refusal) -> (Text, Text) {
-  _ = call() catch refusal { return ("{refusal}", told(refusal)) }
+  _ = call() catch refusal { return ("{refusal}", refusal.for_client()) }
   panic("the call wasn't refused")
 }
 
@@ -62,4 +64,39 @@ test "inside a write-only field, a client is only told what's wrong with its own
     == ("the resulting record is wrong: /keys/b/v is required", "the resulting record is wrong")
   expect patch_wordings(accounts(), `{"email":"e"}`, `{"keys":{"b":{"v":1}}}`)
     == both("the body is wrong: /keys/b/v must be a string")
+}
+
+test "a field is write-only by its place in the master, and not by how its name is spelled" {
+  report = [
+    field("a/~b", map(text())).write_only(),
+    field("pin", text()).write_only().required(),
+    field("login", text()),
+    field("kind", choice(["pin"])),
+    field("tags", map(text())),
+    field("open", named("Locks")),
+    field("shut", named("Locks")).write_only(),
+  ]
+
+  master = Master.new([
+    object("Page", [field("report", named("Report")).server_assigned()]),
+    object("Report", report, [:needs("pin", ["login"])]),
+    alias("Locks", list(named("Lock"))),
+    object("Lock", [field("pin", text()).required()]),
+  ])
+
+  (answer, problem, is_told) = each(
+    (`{"a/~b":{"k":1}}`, "/report/a~1~0b/k must be a string", false),
+    (`{}`, "/report/pin is required", false),
+    (`{"pin":"1","shut":[{}]}`, "/report/shut/0/pin is required", false),
+    (`{"pin":"1","open":[{}]}`, "/report/open/0/pin is required", true),
+    (`{"pin":"1","tags":{"pin":1}}`, "/report/tags/pin must be a string", true),
+    (`{"pin":"1","kind":"x"}`, `/report/kind must be one of "pin"`, true),
+    (`{"pin":"1","old":1}`, "/report/old isn't allowed", true),
+    (`{"pin":"1"}`, "/report must have login", true),  // The rule names pin, but this doesn't.
+  )
+
+  (pages, body, given) = (master.resource("Page"), parse(`{}`), Answer.value(parse(answer)))
+  (logged, sent) = wordings(() => pages.create(body, _ => given))
+  expect logged == "the resulting record is wrong: {problem}"
+  expect sent == if is_told { logged[..] } else { "the resulting record is wrong" }
 }

@@ -2,7 +2,6 @@
 import json { Tree }
 import random { Rng }
 import schemaviews { Answer, Question, Refusal, Shape }
-import ./helpers { told }
 import ./requests { random_body }
 import ./worlds { World }
 
@@ -54,7 +53,7 @@ fn damaged_answer(world: World, question: Question, edit rng: Rng) -> Answer {
 type Outcome = wrong_stored | wrong_body | told_result | withheld_result
 
 fn judge(world: World, refusal: Refusal) -> Outcome {
-  (logged, sent) = ("{refusal}", told(refusal))
+  (logged, sent) = ("{refusal}", refusal.for_client())
   hidden = write_only_names(world)
 
   // A wrong body may name a write-only field, since the client sent it.
