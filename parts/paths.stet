@@ -21,6 +21,13 @@ spec fn value_at(value: json.Tree, path: [Step]) -> json.Tree? {
   value_at(try child(value, path[0]), path[1..])
 }
 
+// Whether each list and object, even an empty one, is inside fewer than `levels` others.
+spec fn stays_within_levels(value: json.Tree, levels: Int) -> Bool {
+  every path: List<Step> {
+    if value_at(value, path) is some(:list(_) | :object(_)) { path.size < levels }
+  }
+}
+
 // Whether two values are the same, apart from what's inside them, which has paths of its own.
 spec fn is_same_outside(a: json.Tree, b: json.Tree) -> Bool {
   match a {

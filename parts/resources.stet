@@ -8,15 +8,22 @@ pub type Resource {
   creation_schema: Schema,
   update_schema: Schema,
   record_schema: Schema,
+  max_depth: DepthLimit,
 }
 
-pub fn Master.resource(self, name: Str) -> Resource fails UnknownResource {
+// Each object, map and list is a level. json reads 100 as a rule, and never more than 10,000.
+pub type DepthLimit = Int where 1 <= it <= 10_000
+
+// `max_depth` limits the records that `create` and `update` return.
+pub fn Master.resource(self, name: Str, max_depth: DepthLimit = 100) -> Resource
+    fails UnknownResource {
   // So what's proved of a resource is proved of this master's type, and of its full record,
   // which `derive` is proved only to add defaults to.
   claim if succeeds {
     identical(result.master, self)
       and result.shape == :named(name)
       and identical(result.record_schema, @derive_bare(name, :record))
+      and result.max_depth == max_depth
   }
 
   Resource {
@@ -25,6 +32,7 @@ pub fn Master.resource(self, name: Str) -> Resource fails UnknownResource {
     creation_schema: @derive(name, :creation),
     update_schema: @derive(name, :update),
     record_schema: @derive_bare(name, :record),
+    max_depth,
   }
 }
 
@@ -33,6 +41,7 @@ pub fn Master.resource(self, name: Str) -> Resource fails UnknownResource {
 pub fn Resource.create<E>(self, body: json.Tree, ask: fn(Question) -> Answer fails E) -> json.Tree
     fails Refusal | E {
   claim if succeeds { @record_schema.check(result) returns _ }
+  claim if succeeds { stays_within_levels(result, @max_depth) }
 
   @creation_schema.check(body) catch why { fail Refusal.wrong_body(why) }
   @complete(body, :new, ask)
@@ -46,6 +55,7 @@ pub fn Resource.update<E>(
   ask: fn(Question) -> Answer fails E,
 ) -> json.Tree fails Refusal | E {
   claim if succeeds { @record_schema.check(result) returns _ }
+  claim if succeeds { stays_within_levels(result, @max_depth) }
 
   // It keeps all that's stored, apart from what the patch reaches and the server's fields.
   claim if succeeds {
