@@ -14,6 +14,7 @@ None.
 8. Every record that create or update returns passes as a full record, so no deferred rule is skipped.
 9. An update keeps whatever neither the patch nor the server touches, including the fields that a client can't read or can't send.
 10. The client's wording of a refusal never holds anything from a write-only field of the stored record, or of the server's answers.
+11. No record that create or update returns is deeper than its resource's limit.
 
 ## Other rules
 ### Masters and schemas
@@ -41,6 +42,7 @@ None.
 - A field that the server removes doesn't get its default back, so removing a required or defaulted one fails the final check. So does answering with null.
 - A failure names the stored record, the body or the resulting record, checked in that order. The server is asked nothing if either of the first two is refused. If asking the server fails, the call stops with that failure.
 - A client is told of a broken rule whose wording leaves out its write-only field. If a required, write-only `pin` needs `login`, it's told "must have login".
+- A refusal for depth has the same words for every limit, as in "must be at most 1 levels deep" and "must be at most 10000 levels deep". The client gets them even if it's a write-only field that's too deep.
 - In every result, an object's members are in the master's order. A map keeps its order, with new keys last, in the order sent. Numbers keep their spelling.
 - For a given master, a call's time grows in proportion to the values that it takes and returns.
 

@@ -94,6 +94,8 @@ A deferred rule still refuses a body that's sure to break it. If at most one of 
 ## Creating, updating and showing records
 `master.resource(name)` derives the schemas that it needs once, and returns a `Resource`.
 
+Create and update refuse a record that's over 100 levels deep, since json wouldn't read it back by default. Each object, map and list is a level, even an empty one, and defaults and the server's answers count. For another limit, from 1 to 10,000, write `master.resource(name, max_depth: 500)`, and read your records with as high a `max_depth` in `json.Options`. The limit doesn't apply to a stored record, to show or to any schema.
+
 | Method | What it returns |
 |-|-|
 | `create(body, ask)` | The full record: the body, with its defaults and the server's fields. |
@@ -113,7 +115,7 @@ Defaults are filled in at every depth, even in a value that the server gives. A 
 
 It answers with `:value(tree)`, `:leave` or `:remove`. It may use ports, and if it fails, so does the call. The record is only checked after the last answer, so `object` may lack a required field, and the call may still be refused after you've given out an id.
 
-A call fails with a `Refusal`, which is `:wrong_stored(why)`, `:wrong_body(why)` or `:wrong_result(why, audience)`, checked in that order. `why` has the `path` and the `problem` that `check` gives. `ask` isn't called if the stored record or the body is wrong.
+A call fails with a `Refusal`, which is `:wrong_stored(why)`, `:wrong_body(why)` or `:wrong_result(why, audience)`, checked in that order. `why` has the `path` and the `problem` that `check` gives. Depth is checked last of all, and gives a wrong result with an empty path. `ask` isn't called if the stored record or the body is wrong.
 
 A refusal has two wordings. **Send the client `refusal.for_client()`,** and keep `"{refusal}"` and `why` for your log, since they can give away what's in a write-only field.
 
@@ -151,7 +153,7 @@ The last two are proved for one object at a time, wherever it's nested, and only
 It isn't proved that a good record or body is taken. And the proofs of create and update, here and below, are run with this package's own examples of `ask`, and not with yours.
 
 ## What's checked at run time
-`create` and `update` check the resulting record against the `:record` schema, less its defaults, on every call, and it's proved that they return no record that this check refuses.
+`create` and `update` check the resulting record against the `:record` schema, less its defaults, on every call, and it's proved that they return no record that this check refuses. They then check its depth, and it's proved that they return no record that's deeper than the resource's limit.
 
 If `derive` reaches one name by two views of a type, as an update can, it checks that their definitions are equal, and panics if they aren't. The proof that a name leads to the right definition rests on that check.
 

@@ -111,5 +111,22 @@ fn Resource.complete<E>(
     fail Refusal.wrong_result(found.invalid(), @master.audience(found, @shape))
   }
 
+  if not has_at_most_levels(record, @max_depth) {
+    why = Invalid { path: "", problem: "must be at most {@max_depth} levels deep" }
+    fail Refusal.wrong_result(why, :anyone)
+  }
+
   record
+}
+
+// `Tree.is_within` would also limit the size of the record's text.
+fn has_at_most_levels(value: json.Tree, levels: Size) -> Bool {
+  claim if result { stays_within_levels(value, levels) }
+
+  match value {
+    :list(items) => levels > 0 and items.all(item => has_at_most_levels(item, levels - 1))
+    :object(members) =>
+      levels > 0 and members.values.all(member => has_at_most_levels(member, levels - 1))
+    else => true
+  }
 }

@@ -20,7 +20,8 @@ fn main() {
     field("ip", text()).server_assigned().write_only(),
   ]
 
-  folders = Master.new([object("Folder", folder), object("Audit", audit)]).resource("Folder")
+  master = Master.new([object("Folder", folder), object("Audit", audit)])
+  folders = master.resource("Folder", max_depth: 10_000)
   try_wide(folders)
   try_deep(folders)
   try_defaults(folder, audit)

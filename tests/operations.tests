@@ -112,7 +112,7 @@ fn change_at(path: [Text], stored: Tree, patch: Tree) -> Change {
 }
 
 // Returns the record, or which value is wrong. `stored` is null for a creation.
-fn modeled(world: World, stored: Tree, body: Tree, edit server: Server) -> Text {
+fn modeled(world: World, max_depth: Int, stored: Tree, body: Tree, edit server: Server) -> Text {
   root = world.root()
   before = if stored is :null { Tree.null } else { tidied(world, root, stored) }
   if stored is not :null and not should_take(world, root, :record, before) { return "wrong stored" }
@@ -148,7 +148,8 @@ fn modeled(world: World, stored: Tree, body: Tree, edit server: Server) -> Text 
     }
   }
 
-  if should_take(world, root, :record, record) { record.json() } else { "wrong result" }
+  if not should_take(world, root, :record, record) { return "wrong result" }
+  if record.is_within(json.max_size, max_depth) { record.json() } else { "wrong depth" }
 }
 
 pub fn modeled_response(world: World, shape: Shape, value: Tree) -> Tree {
@@ -175,6 +176,7 @@ fn actual(world: World, resource: Resource, stored: Tree, body: Tree, edit serve
     return match refusal {
       :wrong_stored(_) => "wrong stored"
       :wrong_body(_) => "wrong body"
+      :wrong_result(why, _) if why.problem.ends_with("levels deep") => "wrong depth"
       :wrong_result(_, _) => "wrong result"
     }
   }
@@ -188,7 +190,8 @@ fn serve(seed: u32) -> List<Text> {
   var rng = random.new(seed)
   world = World.new(edit rng)
   root = world.root()
-  resource = world.master().resource(world.resource)
+  max_depth = if rng.chance(0.25) { 1 + rng.below(3) } else { 100 }
+  resource = world.master().resource(world.resource, max_depth)
   response_schema = world.master().derive(world.resource, :response)
 
   var saved = Tree.null, events = List<Text>()
@@ -203,7 +206,7 @@ fn serve(seed: u32) -> List<Text> {
     var server = Server { rng: random.new(rng.below(1_000_000)) }
     var twin = copy server
     outcome = actual(world, resource, stored, body, edit server)
-    expect outcome == modeled(world, stored, body, edit twin)
+    expect outcome == modeled(world, max_depth, stored, body, edit twin)
     expect server.asked == twin.asked
 
     events.append(server.asked.map(line => copy line.cut(' ').0))
@@ -233,8 +236,8 @@ test "random requests end in every way, so the test above isn't empty" {
   var events = List<Text>()
   for seed in 0..200 { events.append(serve(u32(seed))) }
   for event in [
-    "created", "updated", "wrong stored", "wrong body", "wrong result", "new", "patched",
-    "untouched",
+    "created", "updated", "wrong stored", "wrong body", "wrong result", "wrong depth", "new",
+    "patched", "untouched",
   ] {
     expect events.count(each => each == event) >= 50
   }
