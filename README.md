@@ -126,6 +126,28 @@ A refusal has two wordings. **Send the client `refusal.for_client()`,** and keep
 | The result, at or inside a write-only field, or in a wording that names one | Just "the resulting record is wrong". Its `audience` is `:server_only`. |
 | The result, in any other way | The same as the log's. Its `audience` is `:anyone`. |
 
+### Reading a number
+A client may spell the integer 2 as `2.0` or `20e-1`, and `as_int()` gives none for those. So read an integer with `decimal` and no places, and any other number with `as_float()`.
+
+```stet
+import json
+import you/schemaviews { Answer, Master, Question, field, integer, object }
+
+fn main() {
+  fields = [field("qty", integer(1, 10)).required(), field("total", integer()).server_assigned()]
+  orders = Master.new([object("Order", fields)]).resource("Order")
+  order = orders.create(json.parse(`{"qty": 20e-1}`).tree(), work_out_total)
+  Console.print(orders.show(order).json())  // {"qty":20e-1,"total":500}
+}
+
+fn work_out_total(question: Question) -> Answer {
+  qty = question.object.at("qty").decimal(1, 10, places: 0)
+  :value(json.from_int(qty * 250))
+}
+```
+
+**Only a number with both bounds is sure to fit** in an Int or an F64. `integer(min: 0)` takes `1e30`, for which `decimal` fails, and `number(min: 0.0)` takes `1e999`, for which `as_float()` gives none.
+
 ## What's proved
 The proofs are about calls that return. No call is proved to end, or never to panic.
 
@@ -167,7 +189,8 @@ If `derive` reaches one name by two views of a type, as an update can, it checks
 - That what `show` returns passes the response schema, and adds nothing but defaults.
 - That an update keeps a server-assigned field that the server leaves as it is.
 - That a client's wording holds nothing from a write-only field of the stored record or of the server's answers.
+- That a number with both bounds can be read, in any spelling.
 - The rest of what create, update and show do: that they take what they should, apply a body, a patch and each answer, fill in defaults and keep the order, and what the server is asked and a refusal says.
 - Which descriptions `Master.new` refuses, the rest of what the functions that build a description do, and the wording of messages.
 
-The main tests use random masters, with aliases, nested lists and maps, every scalar and defaults of any shape. They compare `check`, and a plain JSON Schema validator, with a model of what each view should take. They also play a server, which applies random creations and merge patches to a stored record, and compare the results, refusals and questions of create, update and show, and each schema's defaults, with a slow model's. test/sizes.stet times those on a record with 100,000 children, and on one that's 10,000 levels deep, and times `derive` with defaults of those sizes.
+The main tests use random masters, with aliases, nested lists and maps, every scalar and defaults of any shape. They compare `check`, and a plain JSON Schema validator, with a model of what each view should take. They also play a server, which applies random creations and merge patches to a stored record, and compare the results, refusals and questions of create, update and show, and each schema's defaults, with a slow model's. test/sizes.stet times those on a record with 100,000 children, and on one that's 10,000 levels deep, and times `derive` with defaults of those sizes. test/readme.sh runs this page's examples.
