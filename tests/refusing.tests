@@ -3,9 +3,9 @@ import json { Tree }
 import schemaviews {
   Answer, Master, Refusal, Resource, alias, choice, field, list, map, named, object, text,
 }
-import ./helpers { parse }
+import ./helpers { parse, verdict }
 
-fn accounts() -> Resource {
+fn account_master() -> Master {
   account = [
     field("risk", text()).server_assigned().write_only(),
     field("passport", text()),
@@ -14,16 +14,16 @@ fn accounts() -> Resource {
     field("keys", map(named("Key"))).write_only(),
   ]
 
-  master = Master.new([
+  Master.new([
     object("Account", account, [
       :needs_when("risk", :text("high"), ["passport"]),
       :at_least_one(["email", "phone"]),
     ]),
     object("Key", [field("v", text()).required()]),
   ])
-
-  master.resource("Account")
 }
+
+fn accounts() -> Resource { account_master().resource("Account") }
 
 // Returns the server's wording, and then the client's.
 fn wordings(call: fn() -> Tree fails Refusal) -> (Text, Text) {
@@ -99,4 +99,14 @@ test "a field is write-only by its place in the master, and not by how its name 
   (logged, sent) = wordings(() => pages.create(body, _ => given))
   expect logged == "the resulting record is wrong: {problem}"
   expect sent == if is_told { logged[..] } else { "the resulting record is wrong" }
+}
+
+test "a line break in a client's key is escaped in words, and not in the path as data" {
+  source = `{"email":"e","x\né admin":1}`
+  (resource, body) = (accounts(), parse(source))
+  expect wordings(() => resource.create(body, _ => :leave))
+    == both(`the body is wrong: /x\u000aé admin isn't allowed`)
+  expect resource.create(body, _ => :leave) fails :wrong_body(why) and why.path == "/x\né admin"
+  expect verdict(account_master().derive("Account", :creation), source)
+    == `/x\u000aé admin isn't allowed`
 }
