@@ -15,6 +15,7 @@ None.
 9. An update keeps whatever neither the patch nor the server touches, including the fields that a client can't read or can't send.
 10. The client's wording of a refusal never holds anything from a write-only field of the stored record, or of the server's answers.
 11. No record that create or update returns is deeper than its resource's limit.
+12. A client can't put a line break or another control character into either wording of a refusal.
 
 ## Other rules
 ### Masters and schemas
@@ -43,6 +44,7 @@ None.
 - A failure names the stored record, the body or the resulting record, checked in that order. The server is asked nothing if either of the first two is refused. If asking the server fails, the call stops with that failure.
 - A client is told of a broken rule whose wording leaves out its write-only field. If a required, write-only `pin` needs `login`, it's told "must have login".
 - A refusal for depth has the same words for every limit, as in "must be at most 1 levels deep" and "must be at most 10000 levels deep". The client gets them even if it's a write-only field that's too deep.
+- A backslash in a path isn't escaped, so a key with the six characters `\u000a` is worded like one with a line break. The path as data tells them apart.
 - In every result, an object's members are in the master's order. A map keeps its order, with new keys last, in the order sent. Numbers keep their spelling.
 - For a given master, a call's time grows in proportion to the values that it takes and returns.
 

@@ -126,6 +126,8 @@ A refusal has two wordings. **Send the client `refusal.for_client()`,** and keep
 | The result, at or inside a write-only field, or in a wording that names one | Just "the resulting record is wrong". Its `audience` is `:server_only`. |
 | The result, in any other way | The same as the log's. Its `audience` is `:anyone`. |
 
+In both wordings, and in the text of `check`'s failure, a path's control characters (U+0000 to U+001F and U+007F to U+009F), U+2028 and U+2029 are written as in `\u000a`, so a client can't forge a line of your log. `why.path` and `question.path` are data, and have the client's keys unescaped.
+
 ### Reading a number
 A client may spell the integer 2 as `2.0` or `20e-1`, and `as_int()` gives none for those. So read an integer with `decimal` and no places, and any other number with `as_float()`.
 
@@ -189,6 +191,7 @@ If `derive` reaches one name by two views of a type, as an update can, it checks
 - That what `show` returns passes the response schema, and adds nothing but defaults.
 - That an update keeps a server-assigned field that the server leaves as it is.
 - That a client's wording holds nothing from a write-only field of the stored record or of the server's answers.
+- That a client can't put a control character into either wording.
 - That a number with both bounds can be read, in any spelling.
 - The rest of what create, update and show do: that they take what they should, apply a body, a patch and each answer, fill in defaults and keep the order, and what the server is asked and a refusal says.
 - Which descriptions `Master.new` refuses, the rest of what the functions that build a description do, and the wording of messages.

@@ -6,8 +6,22 @@ pub data Invalid { path: Text, problem: Text }
 
 Invalid is Shown {
   fn text(self) -> Text {
-    "{if @path.is_empty() { "the value" } else { @path }} {@problem}"
+    "{if @path.is_empty() { "the value" } else { without_controls(@path) }} {@problem}"
   }
+}
+
+// A path holds a client's keys, which mustn't start a new line of a log or control a terminal.
+fn without_controls(path: Str) -> Text {
+  var words = ""
+  for char in path.chars {
+    if char is '\0'..='\u{1f}' | '\u{7f}'..='\u{9f}' | '\u{2028}' | '\u{2029}' {
+      words.add("\\u{Int(char).hex(4)}")
+    } else {
+      words.push_char(char)
+    }
+  }
+
+  words
 }
 
 // Fails with the first problem that it finds. It doesn't check the format of a text.
