@@ -47,6 +47,7 @@ None.
 - A backslash in a path isn't escaped, so a key with the six characters `\u000a` is worded like one with a line break. The path as data tells them apart.
 - In every result, an object's members are in the master's order. A map keeps its order, with new keys last, in the order sent. Numbers keep their spelling.
 - For a given master, a call's time grows in proportion to the values that it takes and returns.
+- Create, update, show and checking against a schema answer however long a chain of aliases is. The chain is followed afresh for each value, so it adds to the time.
 
 ### Limits
 - An update can't keep a list's items. A client can neither send an item's server-assigned `id` nor read its write-only fields, so the items of a list that's sent are new, and inherit nothing. A map by id avoids that.

@@ -192,6 +192,7 @@ If `derive` reaches one name by two views of a type, as an update can, it checks
 - That an update keeps a server-assigned field that the server leaves as it is.
 - That a client's wording holds nothing from a write-only field of the stored record or of the server's answers.
 - That a client can't put a control character into either wording.
+- That create, update, show and `check` answer for a value of 9,990 levels, with a long chain of aliases at each.
 - That a number with both bounds can be read, in any spelling.
 - The rest of what create, update and show do: that they take what they should, apply a body, a patch and each answer, fill in defaults and keep the order, and what the server is asked and a refusal says.
 - Which descriptions `Master.new` refuses, the rest of what the functions that build a description do, and the wording of messages.

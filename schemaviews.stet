@@ -207,12 +207,20 @@ fn Master.body(self, type_name: Str) -> read Body {
   @types.get(type_name) else panic("a master's names were checked when it was made")
 }
 
-// Follows aliases, so that a result that's `named` is an object.
+// Follows aliases, so that a result that's `named` is an object. Whatever walks a value has to use
+// this loop, since a call for each alias at each level of a deep value would run out of stack.
 fn Master.resolve(self, shape: Shape) -> read Shape {
+  claim @hides_alike(shape, result)
+
   var found: read Shape = shape
 
   // allow(may-not-terminate): a master can't have a cycle of aliases.
-  while found is :named(type_name) and @body(type_name) is :alias(target) { found = target }
+  while found is :named(type_name) and @body(type_name) is :alias(target) {
+    invariant @hides_alike(shape, found)
+
+    found = target
+  }
+
   found
 }
 

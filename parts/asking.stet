@@ -55,9 +55,7 @@ fn Master.with_answers<E>(
 
   path_size = path.size
 
-  // allow(may-not-terminate): each call goes into the value, or follows an alias, and a master
-  // can't have a cycle of aliases.
-  match (shape, value) {
+  match (@resolve(shape), value) {
     (:scalar(_), _) => copy value
     (:list(inner, _), :list(items)) => {
       var made = List<json.Tree>()
@@ -88,11 +86,8 @@ fn Master.with_answers<E>(
 
       made
     }
-    (:named(type_name), _) => match @body(type_name) {
-      :alias(target) => @with_answers(value, target, origin, edit path, ask)
-      :object(described) =>
-        @object_with_answers(value, type_name, described, origin, edit path, ask)
-    }
+    (:named(type_name), _) =>
+      @object_with_answers(value, type_name, @object(type_name), origin, edit path, ask)
     else => panic("the value was checked against its shape")
   }
 }

@@ -34,8 +34,8 @@ fn check_whole(value: json.Tree, form: Form, definitions: Map<Text, Definition>)
 }
 
 fn check_value(value: json.Tree, form: Form, definitions: Map<Text, Definition>) fails Flaw {
-  // allow(may-not-terminate): each call goes into the value or the form, or follows an alias, and
-  // a master can't have a cycle of aliases.
+  // allow(may-not-terminate): each call goes into the value or the form, or follows an alias to a
+  // form that isn't a reference.
   match form {
     :scalar(scalar) => check_scalar(value, scalar)
     :list(item_form, size) => {
@@ -51,14 +51,23 @@ fn check_value(value: json.Tree, form: Form, definitions: Map<Text, Definition>)
         check_value(members.values[index], value_form, definitions) catch e { fail e.inside(key) }
       }
     }
-    :reference(name) => {
-      definition = definitions.get(name) else panic("a schema defines all that it refers to")
-      match definition.content {
-        :object(described) => check_members(value, described, definitions)
-        :alias(target) => check_value(value, target, definitions)
-      }
+    :reference(name) => match resolve_reference(name, definitions) {
+      :object(described) => check_members(value, described, definitions)
+      :alias(target) => check_value(value, target, definitions)
     }
     :removable(kept) => if value is not :null { check_value(value, kept, definitions) }
+  }
+}
+
+// Follows the aliases that only name another definition. Like `Master.resolve`, it takes no stack.
+fn resolve_reference(name: Str, definitions: Map<Text, Definition>) -> read Content {
+  var current = name
+
+  // allow(may-not-terminate): a master can't have a cycle of aliases.
+  loop {
+    definition = definitions.get(current) else panic("a schema defines all that it refers to")
+    :alias(:reference(next)) = definition.content else return definition.content
+    current = next
   }
 }
 

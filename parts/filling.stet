@@ -5,9 +5,9 @@ part of schemaviews
 fn Master.filled(self, value: json.Tree, shape: Shape) -> json.Tree {
   claim keeps_all(value, result)
 
-  // allow(may-not-terminate): each call goes into the value or a default, or follows an alias. A
-  // master can't have a cycle of defaults or of aliases.
-  match (shape, value) {
+  // allow(may-not-terminate): each call goes into the value or a default, and a master can't have a
+  // cycle of defaults.
+  match (@resolve(shape), value) {
     (:list(inner, _), :list(items)) => :list(items.map(item => @filled(item, inner)))
     (:map(inner), :object(members)) => {
       var made = json.from_members([])
@@ -20,10 +20,7 @@ fn Master.filled(self, value: json.Tree, shape: Shape) -> json.Tree {
 
       made
     }
-    (:named(type_name), _) => match @body(type_name) {
-      :alias(target) => @filled(value, target)
-      :object(described) => @filled_object(value, described)
-    }
+    (:named(type_name), _) => @filled_object(value, @object(type_name))
     else => copy value
   }
 }

@@ -5,9 +5,7 @@ part of schemaviews
 fn Master.without_write_only(self, value: json.Tree, shape: Shape) -> json.Tree {
   claim @is_shown_as(value, result, shape)
 
-  // allow(may-not-terminate): each call goes into the value, or follows an alias, and a master
-  // can't have a cycle of aliases.
-  match (shape, value) {
+  match (@resolve(shape), value) {
     (:scalar(_), _) => copy value
     (:list(inner, _), :list(items)) => {
       var made = List<json.Tree>()
@@ -37,35 +35,32 @@ fn Master.without_write_only(self, value: json.Tree, shape: Shape) -> json.Tree 
 
       made
     }
-    (:named(type_name), _) => match @body(type_name) {
-      :alias(target) => @without_write_only(value, target)
-      :object(described) => {
-        :object(members) = value else panic("the record was checked against its shape")
-        var made = json.from_members([])
-        for at, key in members.names {
-          invariant made is :object(_) and every name: Text {
-            if members.names[..at].has(name) {
-              described.fields.get(name) is some(member)
-                and if member.is_write_only {
-                  made.member_named(name) is none
-                } else {
-                  value.member_named(name) is some(given)
-                    and made.member_named(name) is some(shown)
-                    and @is_shown_as(given, shown, member.shape)
-                }
-            } else {
-              made.member_named(name) is none
-            }
-          }
-
-          member = described.fields.get(key) else panic("the record has no unknown members")
-          if not member.is_write_only {
-            _ = made.put(key, @without_write_only(members.values[at], member.shape))
+    (:named(type_name), :object(members)) => {
+      described = @object(type_name)
+      var made = json.from_members([])
+      for at, key in members.names {
+        invariant made is :object(_) and every name: Text {
+          if members.names[..at].has(name) {
+            described.fields.get(name) is some(member)
+              and if member.is_write_only {
+                made.member_named(name) is none
+              } else {
+                value.member_named(name) is some(given)
+                  and made.member_named(name) is some(shown)
+                  and @is_shown_as(given, shown, member.shape)
+              }
+          } else {
+            made.member_named(name) is none
           }
         }
 
-        made
+        member = described.fields.get(key) else panic("the record has no unknown members")
+        if not member.is_write_only {
+          _ = made.put(key, @without_write_only(members.values[at], member.shape))
+        }
       }
+
+      made
     }
     else => panic("the record was checked against its shape")
   }

@@ -152,9 +152,7 @@ fn Master.check_defaults_end(self) {
 
 // Adds each defaulted field that's left out anywhere in a value, which has to fit its shape.
 fn Master.find_needed_defaults(self, value: json.Tree, shape: Shape, edit needed: Set<FieldId>) {
-  // allow(may-not-terminate): each call goes into the value, or follows an alias, and a master
-  // can't have a cycle of aliases.
-  match (shape, value) {
+  match (@resolve(shape), value) {
     (:scalar(_), _) => {}
     (:list(inner, _), :list(items)) => for item in items {
       @find_needed_defaults(item, inner, edit needed)
@@ -162,14 +160,11 @@ fn Master.find_needed_defaults(self, value: json.Tree, shape: Shape, edit needed
     (:map(inner), :object(members)) => for each in members.values {
       @find_needed_defaults(each, inner, edit needed)
     }
-    (:named(type_name), _) => match @body(type_name) {
-      :alias(target) => @find_needed_defaults(value, target, edit needed)
-      :object(described) => for name, member in described.fields {
-        if value.get(name) is some(given) {
-          @find_needed_defaults(given, member.shape, edit needed)
-        } else if member.default is not none {
-          needed.add(FieldId { type_name, name })
-        }
+    (:named(type_name), _) => for name, member in @object(type_name).fields {
+      if value.get(name) is some(given) {
+        @find_needed_defaults(given, member.shape, edit needed)
+      } else if member.default is not none {
+        needed.add(FieldId { type_name, name })
       }
     }
     else => panic("a master's defaults were checked against their shapes")

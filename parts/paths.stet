@@ -69,6 +69,19 @@ spec fn Master.hides(self, shape: Shape, path: [Step], view: View, steps: Int) -
   }
 }
 
+// Whether `hides` gives each answer for `other` that it gives for `shape`, in some number of steps.
+spec fn Master.hides_alike(self, shape: Shape, other: Shape) -> Bool {
+  every path: List<Step> {
+    every view: View {
+      every steps: Int {
+        if @hides(shape, path, view, steps) is some(answer) {
+          any enough: Int { @hides(other, path, view, enough) == answer }
+        }
+      }
+    }
+  }
+}
+
 // Whether `shown` has just what `full` has, less its write-only fields.
 spec fn Master.is_shown_as(self, full: json.Tree, shown: json.Tree, shape: Shape) -> Bool {
   every path: List<Step> {
