@@ -50,11 +50,19 @@ None.
 - Create, update, show and checking against a schema answer however long a chain of aliases is. The chain is followed afresh for each value, so it adds to the time.
 
 ### Limits
-- An update can't keep a list's items. A client can neither send an item's server-assigned `id` nor read its write-only fields, so the items of a list that's sent are new, and inherit nothing. A map by id avoids that.
-- Rules that can't be met aren't refused. No full record passes rules that contradict each other, or a type that requires itself. And if exactly one of `card` and `cash` is present, a default for `card` means that `cash` can never be sent.
+- An update can't keep a list's items. A client can neither send an item's server-assigned `id` nor read its write-only fields, so the items of a list that's sent are new, and inherit nothing. Their old ids and write-only fields are lost with no warning. A map by id avoids that.
+- A client can guess at a write-only field from whether a patch succeeds, whatever it's told. A rule that names the field shows whether it's there or has the rule's value, and `{"keys": {"a": {}}}` shows whether a map of objects with a required field has the key `a`. To prevent that, name the field in no rule, and make it a scalar or a list, which a patch replaces whole.
+- Sending a response's default doesn't reset an object or a map, since a patch is merged, and it's refused if it holds a server-assigned field. To reset one, send the default without those fields, and null for each member that it lacks.
+- A client can reset a server-assigned field by removing the object that holds it, and then sending a new one. The server isn't told of the removal. To prevent that, keep the field in the top object, or in one that's reached only through required or defaulted fields, and not through a list or a map.
+- The default of a write-only field is no secret, since the creation schema gives it. Make the field server-assigned too, and no schema but the full record's has it.
+- A stored record that's deeper than the limit can be shown, but an update is refused unless it cuts the record short. Give the resource a higher limit to keep such records.
+- Rules that can't be met aren't refused. No full record passes rules that contradict each other, or a type that requires itself. And if exactly one of `card` and `cash` is present, a default for `card` means that `cash` can never be sent. So try creating each kind of record that a master should allow.
 - A default has to be a value that a client could have sent at creation. So even the default of a server-assigned field can't hold server-assigned fields.
 - The server is asked nothing when a schema is derived, so a default in the response's or the full record's schema may lack a required field that the server assigns. It's given all the same, though it doesn't pass that schema.
-- Deriving a response or a full record fills in its defaults, write-only parts included, so it takes time and memory in proportion to them. Types that each default two fields to the next type double that at each level. `Master.new` and `resource` fill in none.
-- If a stored record lacks a default that holds an object with a required, server-assigned field that has no default, it's refused as a wrong stored record until it's migrated.
-- A format is only an annotation, as in JSON Schema. So "nope" passes as an email in every view, and nothing is listed as deferred.
-- A rule may have any number of fields, but `together`, `at_most_one` and `exactly_one` are carried over pair by pair, so a schema's size and the time to check each object grow with the square of it. Checking 20,000 objects takes about 0.2 s with 50 fields in the rule, 5 s with 200, and over a minute with 500.
+- Deriving a response or a full record fills in its defaults, write-only parts included, so it takes time and memory in proportion to them. Types that each default two fields to the next type double that at each level. `Master.new` and `resource` fill in none, so derive those two views only where they're needed.
+- If a stored record lacks a default that holds an object with a required, server-assigned field that has no default, it's refused as a wrong stored record until it's migrated. So is one with a field that the master has dropped, and a patch can't remove that. The package doesn't migrate records, so rewrite them before the master changes.
+- An object from a default that a stored record lacked is never *new*. To give it an optional id, answer whenever `question.object` lacks one.
+- A format is only an annotation, as in JSON Schema. So "nope" passes as an email in every view, create and update return it, and nothing is listed as deferred. Check formats yourself before you store a record.
+- A rule may have any number of fields, but `together`, `at_most_one` and `exactly_one` are carried over pair by pair, so a schema's size and the time to check each object grow with the square of it. Checking 20,000 objects takes about 0.2 s with 50 fields in the rule, 5 s with 200, and over a minute with 500. One `choice` field can often stand for such a rule.
+- A choice's options are searched one by one. Updating 100,000 values of a choice with 10,000 options takes about 4 s. For that many, use a text and look it up yourself.
+- Each `Resource` has its own copy of the master and of its three schemas. Making one for each of 300 types that refer to each other takes about 1.3 GB. So make one only for each type that's served, and give unrelated resources masters of their own.

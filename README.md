@@ -126,6 +126,8 @@ A refusal has two wordings. **Send the client `refusal.for_client()`,** and keep
 | The result, at or inside a write-only field, or in a wording that names one | Just "the resulting record is wrong". Its `audience` is `:server_only`. |
 | The result, in any other way | The same as the log's. Its `audience` is `:anyone`. |
 
+A client may still guess at a write-only field from whether its patch succeeds. NOTES.md lists that and the other limits, with the ways round them.
+
 In both wordings, and in the text of `check`'s failure, a path's control characters (U+0000 to U+001F and U+007F to U+009F), U+2028 and U+2029 are written as in `\u000a`, so a client can't forge a line of your log. `why.path` and `question.path` are data, and have the client's keys unescaped.
 
 ### Reading a number

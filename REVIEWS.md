@@ -1,4 +1,5 @@
 # Reviews
+The owner has settled all the gaps below. Gaps 2, 9, 10 and 13 are fixed, and so is running out of stack on a chain of aliases. The others are limits in NOTES.md.
 
 ## 2027-01-07, of 120e3a0
 **No bug was found.** The gaps below are for the owner to decide.
