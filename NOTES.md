@@ -52,7 +52,7 @@ None.
 ### Limits
 - An update can't keep a list's items. A client can neither send an item's server-assigned `id` nor read its write-only fields, so the items of a list that's sent are new, and inherit nothing. Their old ids and write-only fields are lost with no warning. A map by id avoids that.
 - A client can guess at a write-only field from whether a patch succeeds, whatever it's told. A rule that names the field shows whether it's there or has the rule's value, and `{"keys": {"a": {}}}` shows whether a map of objects with a required field has the key `a`. To prevent that, name the field in no rule, and make it a scalar or a list, which a patch replaces whole.
-- Sending a response's default doesn't reset an object or a map, since a patch is merged, and it's refused if it holds a server-assigned field. To reset one, send the default without those fields, and null for each member that it lacks.
+- Sending a response's default doesn't reset an object or a map, since a patch is merged, and it's refused if it holds a server-assigned field. To reset one, send the default without those fields, and null for each stored member that the default lacks.
 - A client can reset a server-assigned field by removing the object that holds it, and then sending a new one. The server isn't told of the removal. To prevent that, keep the field in the top object, or in one that's reached only through required or defaulted fields, and not through a list or a map.
 - The default of a write-only field is no secret, since the creation schema gives it. Make the field server-assigned too, and no schema but the full record's has it.
 - A stored record that's deeper than the limit can be shown, but an update is refused unless it cuts the record short. Give the resource a higher limit to keep such records.
