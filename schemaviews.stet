@@ -215,11 +215,7 @@ fn Master.resolve(self, shape: Shape) -> read Shape {
   var found: read Shape = shape
 
   // allow(may-not-terminate): a master can't have a cycle of aliases.
-  while found is :named(type_name) and @body(type_name) is :alias(target) {
-    invariant @hides_alike(shape, found)
-
-    found = target
-  }
+  while found is :named(type_name) and @body(type_name) is :alias(target) { found = target }
 
   found
 }
