@@ -54,7 +54,7 @@ fn assign_id(question: Question, edit last_id: Int) -> Answer {
 demo/main.stet is a longer example, with a nested type and all the views.
 
 ## Describing a master
-A master is a list of named types: `object(name, fields, rules)`, or `alias(name, shape)` for any other shape. The shapes are `text`, `choice`, `integer`, `number`, `boolean`, `list`, `map` and `named`, which may be recursive. There are no unions, and no field holds null. `Master.new` fails with a `Mistake` for an unknown name, a default that doesn't fit, and the like.
+A master is a list of named types: `object(name, fields, rules)`, or `alias(name, shape)` for any other shape. One master may describe several resources. The shapes are `text`, `choice`, `integer`, `number`, `boolean`, `list`, `map` and `named`, which may be recursive. There are no unions, and no field holds null. `Master.new` fails with a `Mistake` for an unknown name, a default that doesn't fit, and the like.
 
 | A field that's | `:creation` | `:update` | `:response` | `:record` |
 |-|-|-|-|-|
@@ -64,9 +64,9 @@ A master is a list of named types: `object(name, fields, rules)`, or `alias(name
 | `server_assigned()` | refused | refused | by its other marks | by its other marks |
 | `write_only()` | by its other marks | by its other marks | refused | by its other marks |
 
-An update is a JSON Merge Patch: objects and maps are merged, and a list is replaced whole, with items as at creation. `:record` is the full record, for the server's own use.
+An update is a JSON Merge Patch (RFC 7396): a field that's left out is unchanged, objects and maps are merged, and a list is replaced whole, with items as at creation. `:record` is the full record, for the server's own use.
 
-A creation gives a default just as it was described. A response and a full record give it with the defaults inside it filled in, at every depth, and with an object's members in the master's order. A response leaves the write-only fields out of it. The server is asked nothing, so such a default may lack a required field that the server assigns.
+A creation gives a default just as it was described. A response and a full record give it with the defaults inside it filled in, at every depth, with an object's members in the master's order and numbers as they were spelled. A response leaves the write-only fields out of it, as `show` would. The server is asked nothing, so such a default may lack a required field that the server assigns.
 
 | Rule | In the full record |
 |-|-|
@@ -102,7 +102,7 @@ Create and update refuse a record that's over 100 levels deep, since json wouldn
 | `update(stored, patch, ask)` | The full record: the stored one merged with the patch, and then completed in the same way. The items of a list that's sent are new, and inherit nothing. |
 | `show(stored)` | The stored record without its write-only fields. |
 
-Defaults are filled in at every depth, even in a value that the server gives. A stored record first gets any that it lacks, and then has to pass as a full record, so a member that the master doesn't know is refused. In a result, an object's members are in the master's order, a map's new keys come last, and numbers keep their spelling. For a given master, a call's time is in proportion to the values that it takes and returns.
+Defaults are filled in at every depth, even in an object that a patch makes or a value that the server gives. A stored record first gets any that it lacks, and then has to pass as a full record, so a member that the master doesn't know is refused. In a result, an object's members are in the master's order, a map keeps its order with new keys last, in the order sent, and numbers keep their spelling. For a given master, a call's time is in proportion to the values that it takes and returns.
 
 `ask` is called once for each server-assigned field of each object in the result, present or not, but not for anything inside such a field. What's inside an object is asked about before the object's own fields. It's given a `Question`:
 
