@@ -54,6 +54,18 @@ test "a mistake says where it is" {
   expect "{mistake}" == "Item.value refers to Nothing, which isn't described"
 }
 
+test "a mistake in naming a type is put into words" {
+  expect Master.new([object("A", []), object("A", [])]) fails mistake
+    and "{mistake}" == "two types are named A"
+  expect Master.new([alias("A", named("A"))]) fails mistake
+    and "{mistake}" == "these aliases only name each other: A"
+  expect Master.new([object("A", [field("note", text())]), object("AUpdate", [])]) fails mistake
+    and "{mistake}" == "two schemas would be named AUpdate: rename a type, or use a separator"
+
+  master = Master.new([object("A", [])])
+  expect master.derive("B", :creation) fails unknown and "{unknown}" == "no type is named B"
+}
+
 test "a default has to be something that a client could have sent" {
   owner = object("Owner", [field("id", integer()).server_assigned(), field("name", text())])
   with_owner = field("owner", named("Owner")).defaults_to(parse(`{"name": "nobody"}`))
