@@ -7,7 +7,9 @@ import schemaviews {
 }
 import ./helpers { outline, parse, verdict }
 import ./operations { modeled_response, tidied }
-import ./worlds { World, is_left_out, pick }
+import ./draws/masters { master_of, random_world, try_default }
+import ./draws/values { pick }
+import ./model/worlds { World, is_left_out }
 
 fn shop(view: View) -> Schema {
   master = Master.new([
@@ -148,7 +150,7 @@ fn modeled_default(world: World, member: Field, view: View) -> Tree? {
 // Returns a random master with many defaults and write-only fields, so that they often meet.
 fn world_of_defaults(seed: u32) -> World {
   var rng = random.new(seed)
-  var world = World.new(edit rng)
+  var world = random_world(edit rng)
   for _, edit described in world.objects {
     for edit member in described.fields {
       if rng.chance(0.2) { member = member.write_only() }
@@ -156,7 +158,7 @@ fn world_of_defaults(seed: u32) -> World {
   }
 
   for _ in 0..rng.below(20) {
-    world.try_default(pick(world.objects.keys(), edit rng), edit rng)
+    try_default(edit world, pick(world.objects.keys(), edit rng), edit rng)
   }
 
   world
@@ -165,7 +167,7 @@ fn world_of_defaults(seed: u32) -> World {
 test "each default that's written is the model's" (seed: u32) {
   world = world_of_defaults(seed)
   for view in [View.creation, View.response, View.record] {
-    schema = world.master().derive(world.resource, view)
+    schema = master_of(world).derive(world.resource, view)
     definitions = schema.json_definitions("")
     for name, definition in schema.definitions {
       described = world.objects.get(definition.type_name) else continue

@@ -4,7 +4,10 @@ import schemaviews {
   text,
 }
 import ./helpers { parse }
-import ./worlds { World, pick }
+import ./draws/masters { master_of, random_world, with_random_default }
+import ./draws/values { pick }
+import ./model/defaults { defaults_end, defaults_fit }
+import ./model/worlds { World }
 
 fn master_with(shape: Shape) -> Master { Master.new([object("Item", [field("value", shape)])]) }
 
@@ -104,16 +107,16 @@ test "defaults can't need each other, even if the server assigns one" {
 // whether it came to that.
 fn add_defaults(seed: u32) -> Bool {
   var rng = random.new(seed)
-  var world = World.new(edit rng)
+  var world = random_world(edit rng)
   for _ in 0..12 {
-    changed = world.with_random_default(pick(world.objects.keys(), edit rng), edit rng)
-    if not changed.defaults_fit() { continue }
-    if not changed.defaults_end() {
-      expect changed.master() fails :default_cycle(_)
+    changed = with_random_default(world, pick(world.objects.keys(), edit rng), edit rng)
+    if not defaults_fit(changed) { continue }
+    if not defaults_end(changed) {
+      expect master_of(changed) fails :default_cycle(_)
       return true
     }
 
-    _ = changed.master()
+    _ = master_of(changed)
     world = changed
   }
 
@@ -133,13 +136,13 @@ test "some random defaults end and some don't, so the test above isn't empty" {
 // Each test below puts one mistake somewhere in a random master that had none.
 
 fn mistake_in(world: World) -> Text {
-  _ = world.master() catch mistake { return "{mistake}" }
+  _ = master_of(world) catch mistake { return "{mistake}" }
   "no mistake"
 }
 
 test "a mistake in a field is found wherever it is, and whatever its marks" (seed: u32) {
   var rng = random.new(seed)
-  var world = World.new(edit rng)
+  var world = random_world(edit rng)
   name = pick(world.objects.keys(), edit rng)
   cases = [
     (field("it", map(named("Z"))), "{name}.it refers to Z, which isn't described"),
@@ -162,7 +165,7 @@ test "a mistake in a field is found wherever it is, and whatever its marks" (see
 
 test "a mistake in a rule is found wherever it is" (seed: u32) {
   var rng = random.new(seed)
-  var world = World.new(edit rng)
+  var world = random_world(edit rng)
   name = pick(world.objects.keys(), edit rng)
   world.aliases["Kind"] = text()
   world.objects[name].fields.append([field("kind", named("Kind")), field("note", text())])
@@ -184,7 +187,7 @@ test "a mistake in a rule is found wherever it is" (seed: u32) {
 
 test "a mistake in an alias is found, even if nothing uses it" (seed: u32) {
   var rng = random.new(seed)
-  var world = World.new(edit rng)
+  var world = random_world(edit rng)
   world.aliases["It"] = pick([named("Z"), list(named("Z"))], edit rng)
   expect mistake_in(world) == "It refers to Z, which isn't described"
 

@@ -3,20 +3,22 @@ import json { Tree }
 import random
 import schemaviews { Shape, View }
 import ./helpers { passes }
-import ./worlds { World, type_names }
+import ./draws/masters { master_of, random_world, type_names }
+import ./draws/values { body_for, random_value }
+import ./model/rules { broken_rules }
 
 test "a view takes each valid record's body, and only lets deferred rules be broken" (seed: u32) {
   var rng = random.new(seed)
-  world = World.new(edit rng)
-  master = world.master()
+  world = random_world(edit rng)
+  master = master_of(world)
   for view in View.all {
     schema = master.derive(world.resource, view)
     var stored = Tree.null
     for _ in 0..20 {
-      record = world.value(world.root(), stored, 3, edit rng)
-      broken = world.broken_rules(world.root(), record)
+      record = random_value(world, world.root(), stored, 3, edit rng)
+      broken = broken_rules(world, world.root(), record)
       if view != :update or stored is not :null {
-        body = world.body(world.root(), record, view, stored, edit rng)
+        body = body_for(world, world.root(), record, view, stored, edit rng)
         if passes(schema, body) {
           for (type_name, rule) in broken {
             expect schema.deferred.any(each => each.type_name == type_name and each.rule == rule)
@@ -33,8 +35,8 @@ test "a view takes each valid record's body, and only lets deferred rules be bro
 
 test "no schema's text names a field that its view leaves out" (seed: u32) {
   var rng = random.new(seed)
-  world = World.new(edit rng)
-  master = world.master()
+  world = random_world(edit rng)
+  master = master_of(world)
   response = master.derive(world.resource, :response).json_schema().json()
   requests = [View.creation, View.update].map(
     view => master.derive(world.resource, view).json_schema().json()
@@ -57,7 +59,7 @@ fn leads_to(shape: Shape, type_name: Str) -> Bool {
 
 test "each rule of each type that the resource can contain is reported once" (seed: u32) {
   var rng = random.new(seed)
-  world = World.new(edit rng)
+  world = random_world(edit rng)
   var contained: List<Text> = [world.resource]
   for _ in type_names {
     for outer in copy contained {
@@ -83,7 +85,7 @@ test "each rule of each type that the resource can contain is reported once" (se
   }
 
   for view in View.all {
-    schema = world.master().derive(world.resource, view)
+    schema = master_of(world).derive(world.resource, view)
     kept = schema.kept.map(each => "{each.type_name}: {each.rule}")
     deferred = schema.deferred.map(each => "{each.type_name}: {each.rule}")
     expect (kept + deferred).sorted() == expected.sorted()
@@ -118,8 +120,8 @@ fn unfold(schema: Tree, definitions: Tree, depth: Int) -> Tree {
 
 test "two views share a type exactly when it's the same at every depth" (seed: u32) {
   var rng = random.new(seed)
-  world = World.new(edit rng)
-  master = world.master()
+  world = random_world(edit rng)
+  master = master_of(world)
   schemas = View.all.map(view => master.derive(world.resource, view))
 
   // The shortest path to a difference passes through each type at most once.

@@ -3,10 +3,13 @@
 import json { Tree }
 import random { Rng }
 import schemaviews { Answer, Change, Field, Question, Refusal, Resource, Shape, View }
-import ./expected { should_take }
 import ./helpers { parse, passes }
 import ./requests { merged, random_body }
-import ./worlds { World }
+import ./draws/masters { master_of, random_world }
+import ./draws/values { random_value }
+import ./model/defaults { with_defaults }
+import ./model/views { should_take }
+import ./model/worlds { World }
 
 // An object of a record, and the fields that lead to it.
 data Place { path: List<Text>, type_name: Text, through: List<Field> }
@@ -42,7 +45,7 @@ fn value_at(value: Tree, path: [Text]) -> Tree? {
 
 // Fills in the defaults, and puts each object's members in the master's order.
 pub fn tidied(world: World, shape: Shape, value: Tree) -> Tree {
-  var made = world.with_defaults(shape, value)
+  var made = with_defaults(world, shape, value)
   for place in places(world, shape, made, [], []) {
     edit_place(edit made, place, object => in_order(world, place, edit object))
   }
@@ -96,7 +99,7 @@ fn Server.answer(edit self, world: World, question: Question) -> Answer {
     0 => :remove
     1..=4 => :leave
     else => {
-      value = world.value(member.shape, :null, 1, edit @rng)
+      value = random_value(world, member.shape, :null, 1, edit @rng)
       :value(aged(world, member.shape, value, edit @rng))
     }
   }
@@ -188,17 +191,17 @@ fn actual(world: World, resource: Resource, stored: Tree, body: Tree, edit serve
 // each kind of object that the server was asked about.
 fn serve(seed: u32) -> List<Text> {
   var rng = random.new(seed)
-  world = World.new(edit rng)
+  world = random_world(edit rng)
   root = world.root()
   max_depth = if rng.chance(0.25) { 1 + rng.below(3) } else { 100 }
-  resource = world.master().resource(world.resource, max_depth)
-  response_schema = world.master().derive(world.resource, :response)
+  resource = master_of(world).resource(world.resource, max_depth)
+  response_schema = master_of(world).derive(world.resource, :response)
 
   var saved = Tree.null, events = List<Text>()
   for _ in 0..20 {
     stored = match rng.below(10) {
       0 => Tree.null
-      1 => world.value(root, saved, 2, edit rng)  // This may well break a rule.
+      1 => random_value(world, root, saved, 2, edit rng)  // This may well break a rule.
       else => if saved is :null { Tree.null } else { aged(world, root, saved, edit rng) }
     }
 

@@ -3,7 +3,11 @@ import json { Tree }
 import random { Rng }
 import schemaviews { Schema, Shape, View }
 import ./helpers { parse, passes }
-import ./worlds { World }
+import ./draws/masters { master_of, random_world }
+import ./draws/values { random_value }
+import ./model/defaults { with_defaults }
+import ./model/rules { broken_rules }
+import ./model/worlds { World }
 
 // MergePatch, from section 2 of RFC 7396. It knows nothing of the master.
 pub fn merged(target: Tree, patch: Tree) -> Tree {
@@ -36,7 +40,7 @@ test "the model merges as RFC 7396 does" {
 pub fn random_body(world: World, shape: Shape, view: View, depth: Int, edit rng: Rng) -> Tree {
   var made = json.from_members([])
   match world.resolve(shape) {
-    :scalar(_) => return world.value(shape, :null, 0, edit rng)
+    :scalar(_) => return random_value(world, shape, :null, 0, edit rng)
     :list(item, size) => {
       count = max(if depth > 0 { rng.below(3) } else { 0 }, size.min else 0)
       return :list(
@@ -76,7 +80,7 @@ fn assigned(world: World, shape: Shape, value: Tree, edit rng: Rng) -> Tree {
     }
     (:named(name), _) => for member in world.objects[name].fields {
       if member.is_server_assigned and rng.chance(0.6) {
-        _ = made.put(member.name, world.value(member.shape, :null, 1, edit rng))
+        _ = made.put(member.name, random_value(world, member.shape, :null, 1, edit rng))
       } else if member.is_server_assigned and member.default is none and rng.chance(0.3) {
         _ = made.remove(member.name)
       } else if value.get(member.name) is some(inner) {
@@ -93,7 +97,7 @@ type Outcome = saved | refused | refused_later
 
 // Checks what a request's view promises about the record that the request leads to.
 fn judge(world: World, request: Schema, full: Schema, body: Tree, record: Tree) -> Outcome {
-  broken = world.broken_rules(world.root(), record)
+  broken = broken_rules(world, world.root(), record)
   expect passes(full, record) == broken.is_empty()
   if not passes(request, body) {
     expect not broken.is_empty()
@@ -110,8 +114,8 @@ fn judge(world: World, request: Schema, full: Schema, body: Tree, record: Tree) 
 // Sends creations until one is saved, and then mostly updates. Returns how each request ended.
 fn serve(seed: u32) -> List<(View, Outcome)> {
   var rng = random.new(seed)
-  world = World.new(edit rng)
-  master = world.master()
+  world = random_world(edit rng)
+  master = master_of(world)
   creation = master.derive(world.resource, :creation)
   update = master.derive(world.resource, :update)
   full = master.derive(world.resource, :record)
@@ -121,7 +125,7 @@ fn serve(seed: u32) -> List<(View, Outcome)> {
     view = if stored is :null or rng.chance(0.2) { View.creation } else { View.update }
     body = random_body(world, world.root(), view, 2, edit rng)
     sent = if view == :update { merged(stored, body) } else { body }
-    record = assigned(world, world.root(), world.with_defaults(world.root(), sent), edit rng)
+    record = assigned(world, world.root(), with_defaults(world, world.root(), sent), edit rng)
     outcome = judge(world, if view == :update { update } else { creation }, full, body, record)
     if outcome == :saved { stored = record }
     outcomes.push((view, outcome))

@@ -3,7 +3,9 @@ import json { Tree }
 import random { Rng }
 import schemaviews { Answer, Question, Refusal, Shape }
 import ./requests { random_body }
-import ./worlds { World }
+import ./draws/masters { master_of, random_world }
+import ./draws/values { random_value }
+import ./model/worlds { World }
 
 // Damages a value here and there. Each key inside a write-only field gets the word "secret".
 fn damaged(world: World, shape: Shape, value: Tree, is_secret: Bool, edit rng: Rng) -> Tree {
@@ -46,7 +48,7 @@ fn damaged_answer(world: World, question: Question, edit rng: Rng) -> Answer {
     world.fields().first_where(each => each.name == question.field_name) else panic("no such field")
   is_secret =
     member.is_write_only or write_only_names(world).any(name => question.path.contains(name))
-  value = world.value(member.shape, :null, 2, edit rng)
+  value = random_value(world, member.shape, :null, 2, edit rng)
   :value(damaged(world, member.shape, value, is_secret, edit rng))
 }
 
@@ -75,13 +77,13 @@ fn judge(world: World, refusal: Refusal) -> Outcome {
 // Returns how each refused call ended.
 fn serve(seed: u32) -> List<Outcome> {
   var rng = random.new(seed)
-  world = World.new(edit rng)
+  world = random_world(edit rng)
   root = world.root()
-  resource = world.master().resource(world.resource)
+  resource = master_of(world).resource(world.resource)
 
   var outcomes = List<Outcome>()
   for _ in 0..20 {
-    stored = damaged(world, root, world.value(root, :null, 2, edit rng), false, edit rng)
+    stored = damaged(world, root, random_value(world, root, :null, 2, edit rng), false, edit rng)
     body = random_body(world, root, :creation, 2, edit rng)
     patch = random_body(world, root, :update, 2, edit rng)
     _ = match rng.below(5) {

@@ -3,9 +3,11 @@
 import json { Tree }
 import random { Rng }
 import schemaviews { View, field }
-import ./expected { should_take }
 import ./helpers { parse, passes }
-import ./worlds { World, WorldObject, pick }
+import ./draws/masters { master_of, random_world }
+import ./draws/values { body_for, pick, random_value }
+import ./model/views { should_take }
+import ./model/worlds { WorldObject }
 
 fn is_valid(value: Tree, schema: Tree, definitions: Tree) -> Bool {
   :object(keywords) = schema else return schema == :bool(true)
@@ -104,20 +106,20 @@ fn damaged(value: Tree, edit rng: Rng) -> Tree {
 
 test "the JSON Schema and check take just the values that the master allows" (seed: u32) {
   var rng = random.new(seed)
-  world = World.new(edit rng)
-  master = world.master()
+  world = random_world(edit rng)
+  master = master_of(world)
   for view in View.all {
     schema = master.derive(world.resource, view)
     document = schema.json_schema()
     for _ in 0..10 {
       stored = if view == :update {
-        world.value(world.root(), :null, 2, edit rng)
+        random_value(world, world.root(), :null, 2, edit rng)
       } else {
         Tree.null
       }
 
-      record = world.value(world.root(), stored, 2, edit rng)
-      body = world.body(world.root(), record, view, stored, edit rng)
+      record = random_value(world, world.root(), stored, 2, edit rng)
+      body = body_for(world, world.root(), record, view, stored, edit rng)
       for value in [record, body, damaged(body, edit rng)] {
         is_allowed = should_take(world, world.root(), view, value)
         expect passes(schema, value) == is_allowed
@@ -129,14 +131,14 @@ test "the JSON Schema and check take just the values that the master allows" (se
 
 test "a master takes just the defaults that a client could have sent at creation" (seed: u32) {
   var rng = random.new(seed)
-  var world = World.new(edit rng)
-  record = world.value(world.root(), :null, 2, edit rng)
-  default = damaged(world.body(world.root(), record, :creation, :null, edit rng), edit rng)
+  var world = random_world(edit rng)
+  record = random_value(world, world.root(), :null, 2, edit rng)
+  default = damaged(body_for(world, world.root(), record, :creation, :null, edit rng), edit rng)
   member = field("it", world.root()).defaults_to(default)
   world.objects["Holder"] = WorldObject { fields: [member], rules: [] }
   if should_take(world, world.root(), :creation, default) {
-    _ = world.master()
+    _ = master_of(world)
   } else {
-    expect world.master() fails :bad_default("Holder.it", _)
+    expect master_of(world) fails :bad_default("Holder.it", _)
   }
 }

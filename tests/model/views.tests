@@ -1,7 +1,8 @@
 // Works out which values a view should take, from README.md's tables and not from a derived schema.
 import json { Tree }
 import schemaviews { Bounds, Field, Scalar, Shape, View }
-import ./worlds { World, WorldObject, holds, is_left_out }
+import ./rules { holds }
+import ./worlds { World, WorldObject, is_left_out }
 
 pub fn should_take(world: World, shape: Shape, view: View, value: Tree) -> Bool {
   match (world.resolve(shape), value) {
