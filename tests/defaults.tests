@@ -1,15 +1,13 @@
 // The defaults that each view's schema gives.
-import json { Tree }
 import random
 import schemaviews {
-  Field, Master, Schema, View, alias, choice, field, integer, list, map, named, number, object,
-  text,
+  Master, Schema, View, alias, choice, field, integer, list, map, named, number, object, text,
 }
 import ./helpers { outline, parse, verdict }
-import ./operations { modeled_response, tidied }
+import ./model/records { modeled_default }
 import ./draws/masters { master_of, random_world, try_default }
 import ./draws/values { pick }
-import ./model/worlds { World, is_left_out }
+import ./model/worlds { World }
 
 fn shop(view: View) -> Schema {
   master = Master.new([
@@ -133,18 +131,6 @@ test "a default that's too large to fill in costs nothing until it's used" {
   master = Master.new(levels + [object("T{depth}", []), object("Top", [field("t", named("T0"))])])
   tops = master.resource("Top")
   expect tops.show(tops.create(parse(`{}`), _ => :leave)).json() == `{}`
-}
-
-fn modeled_default(world: World, member: Field, view: View) -> Tree? {
-  if is_left_out(member, view) { return none }
-
-  described = try member.default
-  match view {
-    :creation => described
-    :update => none
-    :response => modeled_response(world, member.shape, described)
-    :record => tidied(world, member.shape, described)
-  }
 }
 
 // Returns a random master with many defaults and write-only fields, so that they often meet.

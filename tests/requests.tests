@@ -6,23 +6,9 @@ import ./helpers { parse, passes }
 import ./draws/masters { master_of, random_world }
 import ./draws/values { random_value }
 import ./model/defaults { with_defaults }
+import ./model/records { merged }
 import ./model/rules { broken_rules }
 import ./model/worlds { World }
-
-// MergePatch, from section 2 of RFC 7396. It knows nothing of the master.
-pub fn merged(target: Tree, patch: Tree) -> Tree {
-  :object(members) = patch else return patch
-  var made = if target is :object(_) { copy target } else { json.from_members([]) }
-  for at, name in members.names {
-    if members.values[at] is :null {
-      _ = made.remove(name)
-    } else {
-      _ = made.put(name, merged(made.get(name) else :null, members.values[at]))
-    }
-  }
-
-  made
-}
 
 test "the model merges as RFC 7396 does" {
   (target, patch, expected) = each(
