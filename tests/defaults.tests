@@ -5,9 +5,7 @@ import schemaviews {
 }
 import ./helpers { outline, parse, verdict }
 import ./model/records { modeled_default }
-import ./draws/masters { master_of, random_world, try_default }
-import ./draws/values { pick }
-import ./model/worlds { World }
+import ./draws/masters { master_of, world_of_defaults }
 
 fn shop(view: View) -> Schema {
   master = Master.new([
@@ -133,25 +131,9 @@ test "a default that's too large to fill in costs nothing until it's used" {
   expect tops.show(tops.create(parse(`{}`), _ => :leave)).json() == `{}`
 }
 
-// Returns a random master with many defaults and write-only fields, so that they often meet.
-fn world_of_defaults(seed: u32) -> World {
-  var rng = random.new(seed)
-  var world = random_world(edit rng)
-  for _, edit described in world.objects {
-    for edit member in described.fields {
-      if rng.chance(0.2) { member = member.write_only() }
-    }
-  }
-
-  for _ in 0..rng.below(20) {
-    try_default(edit world, pick(world.objects.keys(), edit rng), edit rng)
-  }
-
-  world
-}
-
 test "each default that's written is the model's" (seed: u32) {
-  world = world_of_defaults(seed)
+  var rng = random.new(seed)
+  world = world_of_defaults(edit rng)
   for view in [View.creation, View.response, View.record] {
     schema = master_of(world).derive(world.resource, view)
     definitions = schema.json_definitions("")
@@ -168,7 +150,8 @@ test "each default that's written is the model's" (seed: u32) {
 test "random defaults are often filled in and often hide a field, so the test above isn't empty" {
   var filled_count = 0, hiding_count = 0
   for seed in 0..300 {
-    world = world_of_defaults(u32(seed))
+    var rng = random.new(u32(seed))
+    world = world_of_defaults(edit rng)
     for member in world.objects["A"].fields {
       response = modeled_default(world, member, :response) else continue
       record = modeled_default(world, member, :record)

@@ -1,11 +1,12 @@
-// Tries the rules that must always hold on random masters.
+// Tries the rules that must always hold of a schema, on random masters.
 import json { Tree }
 import random
-import schemaviews { Shape, View }
-import ./helpers { passes }
+import schemaviews { View }
 import ./draws/masters { master_of, random_world, type_names }
 import ./draws/values { body_for, random_value }
-import ./model/rules { broken_rules }
+import ./helpers { passes }
+import ./model/json_schema { unfold }
+import ./model/rules { broken_rules, contained_rules }
 
 test "a view takes each valid record's body, and only lets deferred rules be broken" (seed: u32) {
   var rng = random.new(seed)
@@ -49,72 +50,16 @@ test "no schema's text names a field that its view leaves out" (seed: u32) {
   }
 }
 
-fn leads_to(shape: Shape, type_name: Str) -> Bool {
-  match shape {
-    :scalar(_) => false
-    :list(inner, _) | :map(inner) => leads_to(inner, type_name)
-    :named(name) => name == type_name
-  }
-}
-
 test "each rule of each type that the resource can contain is reported once" (seed: u32) {
   var rng = random.new(seed)
   world = random_world(edit rng)
-  var contained: List<Text> = [world.resource]
-  for _ in type_names {
-    for outer in copy contained {
-      shapes: List<Shape> = match world.objects.get(outer) {
-        some(described) => described.fields.map(member => member.shape)
-        none => [world.aliases[outer]]
-      }
-
-      for inner in type_names {
-        if shapes.any(shape => leads_to(shape, inner)) { contained.push_unique(inner) }
-      }
-    }
-  }
-
-  var expected = List<Text>()
-  for name in contained {
-    described = world.objects.get(name) else continue
-    for member in described.fields {
-      if member.is_required { expected.push("{name}: {member.name} is required") }
-    }
-
-    for rule in described.rules { expected.push_unique("{name}: {rule}") }
-  }
-
+  expected = contained_rules(world)
   for view in View.all {
     schema = master_of(world).derive(world.resource, view)
-    kept = schema.kept.map(each => "{each.type_name}: {each.rule}")
-    deferred = schema.deferred.map(each => "{each.type_name}: {each.rule}")
-    expect (kept + deferred).sorted() == expected.sorted()
-  }
-}
-
-// Replaces each reference by what it refers to, so that the definitions' names don't matter.
-fn unfold(schema: Tree, definitions: Tree, depth: Int) -> Tree {
-  if schema.get("$ref")?.as_text() is some(name) {
-    target = definitions.get(name) else panic("{name} isn't defined")
-    var unfolded = copy schema
-    _ = unfolded.put(
-      "$ref",
-      if depth == 0 { :null } else { unfold(target, definitions, depth - 1) },
-    )
-    return unfolded
-  }
-
-  match schema {
-    :list(items) => :list(items.map(item => unfold(item, definitions, depth)))
-    :object(members) => {
-      var made = json.from_members([])
-      for at, name in members.names {
-        _ = made.put(name, unfold(members.values[at], definitions, depth))
-      }
-
-      made
-    }
-    else => schema
+    kept = schema.kept.map(each => (each.type_name, each.rule))
+    deferred = schema.deferred.map(each => (each.type_name, each.rule))
+    expect kept.size + deferred.size == expected.size
+    expect expected.all(each => kept.has(each) or deferred.has(each))
   }
 }
 

@@ -1,53 +1,13 @@
 // Compares create, update and show with the slow model, on random masters.
 import json { Tree }
-import random { Rng }
-import schemaviews { Answer, Change, Question, Refusal, Resource, Shape, View }
+import random
+import schemaviews { Answer, Change, Question, Refusal, Resource }
+import ./draws/damage { aged }
 import ./draws/masters { master_of, random_world }
-import ./draws/values { random_value }
+import ./draws/servers { Server }
+import ./draws/values { random_body, random_value }
 import ./helpers { passes }
-import ./model/places { edit_place, places }
 import ./model/records { Fault, Outcome, modeled_call, modeled_response }
-import ./model/worlds { World }
-import ./requests { random_body }
-
-// Returns a value as an older master might have stored it, in another order and without
-// some of its defaulted fields.
-fn aged(world: World, shape: Shape, record: Tree, edit rng: Rng) -> Tree {
-  var made = copy record
-  for place in places(world, shape, record, [], []) {
-    edit_place(
-      edit made,
-      place,
-      object => for member in reverse world.objects[place.type_name].fields {
-        value = object.remove(member.name) else continue
-        if member.default is none or rng.chance(0.7) { _ = object.put(member.name, value) }
-      },
-    )
-  }
-
-  made
-}
-
-// It gives random answers, and writes down all that it's told.
-data Server { rng: Rng, asked: List<Asked> = [] }
-
-data Asked { type_name: Text, field_name: Text, path: Text, object: Tree, change: Change }
-
-fn Server.answer(edit self, world: World, question: Question) -> Answer {
-  Question { type_name, field_name, path, object, change } = question
-  @asked.push(Asked { type_name, field_name, path, object, change })
-  member = world.objects[type_name].fields.first_where(each => each.name == field_name)
-    else panic("no such field")
-
-  match @rng.below(10) {
-    0 => :remove
-    1..=4 => :leave
-    else => {
-      value = random_value(world, member.shape, :null, 1, edit @rng)
-      :value(aged(world, member.shape, value, edit @rng))
-    }
-  }
-}
 
 fn actual_call(
   resource: Resource,

@@ -1,10 +1,11 @@
 // Plays a server. It's sent random requests, and works forward from each to the full record.
 import json { Tree }
-import random { Rng }
-import schemaviews { Schema, Shape, View }
+import random
+import schemaviews { Schema, View }
 import ./helpers { parse, passes }
 import ./draws/masters { master_of, random_world }
-import ./draws/values { random_value }
+import ./draws/servers { assigned }
+import ./draws/values { random_body }
 import ./model/defaults { with_defaults }
 import ./model/records { merged }
 import ./model/rules { broken_rules }
@@ -19,64 +20,6 @@ test "the model merges as RFC 7396 does" {
   )
 
   expect merged(parse(target), parse(patch)).json() == expected
-}
-
-// Returns a body with no record in mind. Its values fit, but it may leave out or remove any field
-// that has no default, and may break any rule.
-pub fn random_body(world: World, shape: Shape, view: View, depth: Int, edit rng: Rng) -> Tree {
-  var made = json.from_members([])
-  match world.resolve(shape) {
-    :scalar(_) => return random_value(world, shape, :null, 0, edit rng)
-    :list(item, size) => {
-      count = max(if depth > 0 { rng.below(3) } else { 0 }, size.min else 0)
-      return :list(
-        List.filled_by(count, _ => random_body(world, item, :creation, depth - 1, edit rng))
-      )
-    }
-    :map(inner) => for key in ["k0", "k1"] {
-      if view == :update and rng.chance(0.2) {
-        _ = made.put(key, :null)
-      } else if depth > 0 and rng.chance(0.5) {
-        _ = made.put(key, random_body(world, inner, view, depth - 1, edit rng))
-      }
-    }
-    :named(name) => for member in world.objects[name].fields {
-      if member.is_server_assigned { continue }
-
-      send_chance = if view == :creation and member.is_required { 0.9 } else { 0.5 }
-      if view == :update and member.default is none and rng.chance(0.15) {
-        _ = made.put(member.name, :null)
-      } else if depth >= 0 and rng.chance(send_chance) {
-        _ = made.put(member.name, random_body(world, member.shape, view, depth - 1, edit rng))
-      }
-    }
-  }
-
-  made
-}
-
-// The server may set, keep or drop each of its own fields, though it drops none that's defaulted.
-fn assigned(world: World, shape: Shape, value: Tree, edit rng: Rng) -> Tree {
-  var made = copy value
-  match (world.resolve(shape), value) {
-    (:list(item, _), :list(items)) =>
-      made = :list(items.map(each => assigned(world, item, each, edit rng)))
-    (:map(inner), :object(members)) => for at, key in members.names {
-      _ = made.put(key, assigned(world, inner, members.values[at], edit rng))
-    }
-    (:named(name), _) => for member in world.objects[name].fields {
-      if member.is_server_assigned and rng.chance(0.6) {
-        _ = made.put(member.name, random_value(world, member.shape, :null, 1, edit rng))
-      } else if member.is_server_assigned and member.default is none and rng.chance(0.3) {
-        _ = made.remove(member.name)
-      } else if value.get(member.name) is some(inner) {
-        _ = made.put(member.name, assigned(world, member.shape, inner, edit rng))
-      }
-    }
-    else => {}
-  }
-
-  made
 }
 
 type Outcome = saved | refused | refused_later

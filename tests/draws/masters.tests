@@ -52,8 +52,24 @@ pub fn random_world(edit rng: Rng) -> World {
   world
 }
 
+// Returns a random master with many defaults and write-only fields, so that they often meet.
+pub fn world_of_defaults(edit rng: Rng) -> World {
+  var world = random_world(edit rng)
+  for _, edit described in world.objects {
+    for edit member in described.fields {
+      if rng.chance(0.2) { member = member.write_only() }
+    }
+  }
+
+  for _ in 0..rng.below(20) {
+    try_default(edit world, pick(world.objects.keys(), edit rng), edit rng)
+  }
+
+  world
+}
+
 // Gives a field of any shape a default, unless that would spoil it or another default.
-pub fn try_default(edit world: World, type_name: Str, edit rng: Rng) {
+fn try_default(edit world: World, type_name: Str, edit rng: Rng) {
   changed = with_random_default(world, type_name, edit rng)
   if defaults_fit(changed) and defaults_end(changed) { world = changed }
 }

@@ -106,3 +106,37 @@ fn add_member(
     _ = body.put(member.name, body_for(world, member.shape, after, view, before, edit rng))
   }
 }
+
+// Returns a body with no record in mind. Its values fit, but it may leave out or remove any field
+// that has no default, and may break any rule.
+pub fn random_body(world: World, shape: Shape, view: View, depth: Int, edit rng: Rng) -> Tree {
+  var made = json.from_members([])
+  match world.resolve(shape) {
+    :scalar(_) => return random_value(world, shape, :null, 0, edit rng)
+    :list(item, size) => {
+      count = max(if depth > 0 { rng.below(3) } else { 0 }, size.min else 0)
+      return :list(
+        List.filled_by(count, _ => random_body(world, item, :creation, depth - 1, edit rng))
+      )
+    }
+    :map(inner) => for key in ["k0", "k1"] {
+      if view == :update and rng.chance(0.2) {
+        _ = made.put(key, :null)
+      } else if depth > 0 and rng.chance(0.5) {
+        _ = made.put(key, random_body(world, inner, view, depth - 1, edit rng))
+      }
+    }
+    :named(name) => for member in world.objects[name].fields {
+      if member.is_server_assigned { continue }
+
+      send_chance = if view == :creation and member.is_required { 0.9 } else { 0.5 }
+      if view == :update and member.default is none and rng.chance(0.15) {
+        _ = made.put(member.name, :null)
+      } else if depth >= 0 and rng.chance(send_chance) {
+        _ = made.put(member.name, random_body(world, member.shape, view, depth - 1, edit rng))
+      }
+    }
+  }
+
+  made
+}

@@ -1,4 +1,4 @@
-// Works out which rules a full record breaks.
+// Works out which rules a resource has, and which of them a full record breaks.
 import json { Tree }
 import schemaviews { Rule, Shape }
 import ./worlds { World }
@@ -52,4 +52,46 @@ pub fn holds(rule: Rule, record: Tree) -> Bool {
 
 fn count_present(names: [Text], record: Tree) -> Int {
   names.count(name => record.get(name) is not none)
+}
+
+// Lists once each rule of each type that the resource can contain, with the name of its type.
+pub fn contained_rules(world: World) -> List<(Text, Rule)> {
+  var found = List<(Text, Rule)>()
+  for name in contained_types(world) {
+    described = world.objects.get(name) else continue
+    for member in described.fields {
+      if member.is_required { found.push((name, :required(member.name))) }
+    }
+
+    for rule in described.rules { found.push_unique((name, rule)) }
+  }
+
+  found
+}
+
+fn contained_types(world: World) -> List<Text> {
+  type_names = world.objects.keys() + world.aliases.keys()
+  var contained: List<Text> = [world.resource]
+  for _ in type_names {
+    for outer in copy contained {
+      shapes: List<Shape> = match world.objects.get(outer) {
+        some(described) => described.fields.map(member => member.shape)
+        none => [world.aliases[outer]]
+      }
+
+      for inner in type_names {
+        if shapes.any(shape => leads_to(shape, inner)) { contained.push_unique(inner) }
+      }
+    }
+  }
+
+  contained
+}
+
+fn leads_to(shape: Shape, type_name: Str) -> Bool {
+  match shape {
+    :scalar(_) => false
+    :list(inner, _) | :map(inner) => leads_to(inner, type_name)
+    :named(name) => name == type_name
+  }
 }

@@ -24,3 +24,7 @@ pub fn is_left_out(member: Field, view: View) -> Bool {
   (member.is_server_assigned and view is :creation | :update)
     or (member.is_write_only and view == :response)
 }
+
+pub fn World.write_only_names(self) -> List<Text> {
+  @fields().filter(member => member.is_write_only).map(member => member.name)
+}
