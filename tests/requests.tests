@@ -22,10 +22,10 @@ test "the model merges as RFC 7396 does" {
   expect merged(parse(target), parse(patch)).json() == expected
 }
 
-type Outcome = saved | refused | refused_later
+type Ending = saved | refused | refused_later
 
 // Checks what a request's view promises about the record that the request leads to.
-fn judge(world: World, request: Schema, full: Schema, body: Tree, record: Tree) -> Outcome {
+fn check_promises(world: World, request: Schema, full: Schema, body: Tree, record: Tree) -> Ending {
   broken = broken_rules(world, world.root(), record)
   expect passes(full, record) == broken.is_empty()
   if not passes(request, body) {
@@ -41,7 +41,7 @@ fn judge(world: World, request: Schema, full: Schema, body: Tree, record: Tree) 
 }
 
 // Sends creations until one is saved, and then mostly updates. Returns how each request ended.
-fn serve(seed: u32) -> List<(View, Outcome)> {
+fn send_requests(seed: u32) -> List<(View, Ending)> {
   var rng = random.new(seed)
   world = random_world(edit rng)
   master = master_of(world)
@@ -49,28 +49,29 @@ fn serve(seed: u32) -> List<(View, Outcome)> {
   update = master.derive(world.resource, :update)
   full = master.derive(world.resource, :record)
 
-  var stored = Tree.null, outcomes = List<(View, Outcome)>()
+  var stored = Tree.null, endings = List<(View, Ending)>()
   for _ in 0..30 {
     view = if stored is :null or rng.chance(0.2) { View.creation } else { View.update }
     body = random_body(world, world.root(), view, 2, edit rng)
     sent = if view == :update { merged(stored, body) } else { body }
     record = assigned(world, world.root(), with_defaults(world, world.root(), sent), edit rng)
-    outcome = judge(world, if view == :update { update } else { creation }, full, body, record)
-    if outcome == :saved { stored = record }
-    outcomes.push((view, outcome))
+    request = if view == :update { update } else { creation }
+    ending = check_promises(world, request, full, body, record)
+    if ending == :saved { stored = record }
+    endings.push((view, ending))
   }
 
-  outcomes
+  endings
 }
 
 test "a request is only refused for a broken rule, and can only break deferred ones" (seed: u32) {
-  _ = serve(seed)
+  _ = send_requests(seed)
 }
 
 test "random requests end in every way, so the test above isn't empty" {
-  var outcomes = List<(View, Outcome)>()
-  for seed in 0..200 { outcomes.append(serve(u32(seed))) }
+  var endings = List<(View, Ending)>()
+  for seed in 0..200 { endings.append(send_requests(u32(seed))) }
   for view in [View.creation, View.update] {
-    for outcome in Outcome.all { expect outcomes.count(each => each == (view, outcome)) >= 50 }
+    for ending in Ending.all { expect endings.count(each => each == (view, ending)) >= 50 }
   }
 }

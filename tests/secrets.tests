@@ -7,9 +7,9 @@ import ./draws/servers { answer_with_secrets }
 import ./draws/values { random_body, random_value }
 import ./model/worlds { World }
 
-type Outcome = wrong_stored | wrong_body | told_result | withheld_result
+type RefusalKind = wrong_stored | wrong_body | told_result | withheld_result
 
-fn judge(world: World, refusal: Refusal) -> Outcome {
+fn check_wording(world: World, refusal: Refusal) -> RefusalKind {
   (logged, sent) = ("{refusal}", refusal.for_client())
 
   // No two fields of a random master have the same name, so a wording's text says which it names.
@@ -19,26 +19,26 @@ fn judge(world: World, refusal: Refusal) -> Outcome {
   expect not sent.contains("secret")
   expect refusal is :wrong_body(_) or not hidden.any(name => sent.contains(name))
 
-  (outcome, expected) = match refusal {
-    :wrong_stored(_) => (Outcome.wrong_stored, "the stored record is wrong")
-    :wrong_body(_) => (Outcome.wrong_body, logged[..])
+  (kind, expected) = match refusal {
+    :wrong_stored(_) => (RefusalKind.wrong_stored, "the stored record is wrong")
+    :wrong_body(_) => (RefusalKind.wrong_body, logged[..])
     _ if hidden.any(name => logged.contains(name)) =>
-      (Outcome.withheld_result, "the resulting record is wrong")
-    else => (Outcome.told_result, logged[..])
+      (RefusalKind.withheld_result, "the resulting record is wrong")
+    else => (RefusalKind.told_result, logged[..])
   }
 
   expect sent == expected
-  outcome
+  kind
 }
 
-// Returns how each refused call ended.
-fn serve(seed: u32) -> List<Outcome> {
+// Makes calls that are often refused, and returns the kind of each refusal.
+fn provoke_refusals(seed: u32) -> List<RefusalKind> {
   var rng = random.new(seed)
   world = random_world(edit rng)
   root = world.root()
   resource = master_of(world).resource(world.resource)
 
-  var outcomes = List<Outcome>()
+  var kinds = List<RefusalKind>()
   for _ in 0..20 {
     record = random_value(world, root, :null, 2, edit rng)
     stored = with_secrets(world, root, record, false, edit rng)
@@ -50,19 +50,19 @@ fn serve(seed: u32) -> List<Outcome> {
       else =>
         resource.update(stored, patch, question => answer_with_secrets(world, question, edit rng))
     } catch Refusal(refusal) {
-      outcomes.push(judge(world, refusal))
+      kinds.push(check_wording(world, refusal))
     }
   }
 
-  outcomes
+  kinds
 }
 
 test "a client is told nothing from a write-only field, and all else that it may be" (seed: u32) {
-  _ = serve(seed)
+  _ = provoke_refusals(seed)
 }
 
 test "random calls are refused in every way, so the test above isn't empty" {
-  var outcomes = List<Outcome>()
-  for seed in 0..300 { outcomes.append(serve(u32(seed))) }
-  for outcome in Outcome.all { expect outcomes.count(each => each == outcome) >= 50 }
+  var kinds = List<RefusalKind>()
+  for seed in 0..300 { kinds.append(provoke_refusals(u32(seed))) }
+  for kind in RefusalKind.all { expect kinds.count(each => each == kind) >= 50 }
 }
