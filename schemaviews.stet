@@ -9,7 +9,7 @@ part parts/describing, parts/rules, parts/mistakes
 part parts/forms, parts/carrying, parts/deferring, parts/sharing, parts/defaults
 part parts/writing, parts/checking
 part parts/resources, parts/refusing, parts/filling, parts/merging, parts/asking, parts/hiding
-part parts/promises, parts/meaning, parts/places, parts/verdicts, parts/definitions, parts/laws
+part parts/promises, parts/meaning, parts/occurrences, parts/verdicts, parts/definitions, parts/laws
 part parts/paths
 
 // A description that has been checked. Every name in it refers to something.
@@ -82,11 +82,16 @@ pub fn Master.derive(self, resource: Str, view: View) -> Schema fails UnknownRes
 
   // Wherever the view shows a type, the name that leads there has that type's definition.
   claim if succeeds {
-    @names.get(Variant { type_name: resource, view }) == result.root and every place: Occurrence {
-      if @can_hold(resource, view, place) and view_of(place.situation) is some(seen_as) {
-        @is_defined(Variant { type_name: place.type_name, view: seen_as }, result.definitions)
+    @names.get(Variant { type_name: resource, view }) == result.root
+      and every occurrence: Occurrence {
+        if @can_contain(resource, view, occurrence)
+            and view_of(occurrence.situation) is some(seen_as) {
+          @is_defined(
+            Variant { type_name: occurrence.type_name, view: seen_as },
+            result.definitions,
+          )
+        }
       }
-    }
   }
 
   // No response mentions a write-only field, and no request a server-assigned one, at any depth.
@@ -94,7 +99,7 @@ pub fn Master.derive(self, resource: Str, view: View) -> Schema fails UnknownRes
     every _, definition in result.definitions { @is_safe(definition, view) }
   }
 
-  // A response and a full record give each default, and a response's holds no write-only field.
+  // A response and a full record give each default, and a response's has no write-only field.
   claim if succeeds and view is :response | :record {
     every _, definition in result.definitions { @gives_defaults(definition, view) }
   }
@@ -134,7 +139,7 @@ fn Master.derive_bare(self, resource: Str, view: View) -> Schema fails UnknownRe
   start = Variant { type_name: resource, view }
   variants = @variants(start)
   prove every steps: Int { @has_all_shown(resource, view, variants, steps) } by {
-    @places_are_referred(resource, view, variants, steps)
+    @occurrences_are_referred(resource, view, variants, steps)
   }
 
   definitions = @definitions(variants, view)

@@ -30,6 +30,7 @@ type Situation =
   | maybe_new  // In an update, where there may be nothing stored to merge with.
   | hidden
 
+// A type in one of those situations.
 data Occurrence { type_name: Text, situation: Situation }
 
 data Report { kept: List<Kept> = [], deferred: List<Deferred> = [] }
@@ -137,25 +138,25 @@ fn Master.situations(self, resource: Str, view: View) -> Map<Text, List<Situatio
     if @is_path(resource, path) { result.has(path[path.size - 1]) }
   }
 
-  claim every place: Occurrence {
-    @can_hold(resource, view, place)
-      == (result.get(place.type_name) is some(listed) and listed.has(place.situation))
+  claim every occurrence: Occurrence {
+    @can_contain(resource, view, occurrence)
+      == (result.get(occurrence.type_name) is some(listed) and listed.has(occurrence.situation))
   }
 
-  places = @places(resource, view)
+  occurrences = @occurrences(resource, view)
   prove every path: List<Text> {
     if @is_path(resource, path) {
-      any each in places { each.type_name == path[path.size - 1] }
+      any each in occurrences { each.type_name == path[path.size - 1] }
     }
   } by {
-    @path_is_covered(resource, path, places)
+    @path_is_covered(resource, path, occurrences)
   }
 
   var found = Map<Text, List<Situation>>()
-  for at, each in places {
-    invariant every place: Occurrence {
-      places[..at].has(place)
-        == (found.get(place.type_name) is some(listed) and listed.has(place.situation))
+  for at, each in occurrences {
+    invariant every occurrence: Occurrence {
+      occurrences[..at].has(occurrence)
+        == (found.get(occurrence.type_name) is some(listed) and listed.has(occurrence.situation))
     }
 
     found.get_or_insert(each.type_name, []).push(each.situation)
@@ -164,37 +165,39 @@ fn Master.situations(self, resource: Str, view: View) -> Map<Text, List<Situatio
   found
 }
 
-fn Master.places(self, resource: Str, view: View) -> List<Occurrence> {
+fn Master.occurrences(self, resource: Str, view: View) -> List<Occurrence> {
   claim any start in result { start.type_name == resource }
   claim @is_closed(result)
-  claim every place: Occurrence { @can_hold(resource, view, place) == result.has(place) }
+  claim every occurrence: Occurrence {
+    @can_contain(resource, view, occurrence) == result.has(occurrence)
+  }
 
   start = Occurrence { type_name: resource, situation: :shown(view) }
-  found = graph.reachable([start], outer => @inner_places(outer))
-  places = found.keys()
-  prove every outer in places {
+  found = graph.reachable([start], outer => @inner_occurrences(outer))
+  occurrences = found.keys()
+  prove every outer in occurrences {
     every inner: Occurrence {
-      if @holds_directly(outer, inner) { found.has(inner) }
+      if @contains_directly(outer, inner) { found.has(inner) }
     }
   }
 
-  prove @has_all_inner(places)
-  prove @is_closed(places)
-  prove @is_search(resource, view, places)
-  proof @search_adds_none(resource, view, places, places.size)
+  prove @has_all_inner(occurrences)
+  prove @is_closed(occurrences)
+  prove @is_search(resource, view, occurrences)
+  proof @search_adds_none(resource, view, occurrences, occurrences.size)
   prove every steps: Int {
-    every place: Occurrence {
-      if @holds_within(resource, view, place, steps) { places.has(place) }
+    every occurrence: Occurrence {
+      if @contains_within(resource, view, occurrence, steps) { occurrences.has(occurrence) }
     }
   } by {
-    @search_misses_none(resource, view, places, steps)
+    @search_misses_none(resource, view, occurrences, steps)
   }
 
-  places
+  occurrences
 }
 
-fn Master.inner_places(self, outer: Occurrence) -> List<Occurrence> {
-  claim every inner: Occurrence { result.has(inner) == @holds_directly(outer, inner) }
+fn Master.inner_occurrences(self, outer: Occurrence) -> List<Occurrence> {
+  claim every inner: Occurrence { result.has(inner) == @contains_directly(outer, inner) }
   claim every type_name: Text {
     if @types.get(outer.type_name) is some(body) and body.leads_to(type_name) {
       any inner in result { inner.type_name == type_name }
@@ -211,7 +214,7 @@ fn Body.occurrences(self, situation: Situation) -> List<Occurrence> {
     }
   }
 
-  claim every inner: Occurrence { result.has(inner) == @holds(situation, inner) }
+  claim every inner: Occurrence { result.has(inner) == @contains(situation, inner) }
 
   match self {
     :alias(shape) => if shape.occurrence(situation) is some(inner) { [inner] } else { [] }
@@ -226,7 +229,7 @@ fn Shape.occurrence(self, situation: Situation) -> Occurrence? {
     if @leads_to(type_name) { result is some(inner) and inner.type_name == type_name }
   }
 
-  claim every inner: Occurrence { (result == inner) == @holds(situation, false, inner) }
+  claim every inner: Occurrence { (result == inner) == @contains(situation, false, inner) }
 
   match self {
     :scalar(_) => none

@@ -206,15 +206,16 @@ spec fn Master.has_all_shown(
   variants: [Variant],
   steps: Int,
 ) -> Bool {
-  every place: Occurrence {
-    if @holds_within(resource, view, place, steps) and view_of(place.situation) is some(seen_as) {
-      variants.has(Variant { type_name: place.type_name, view: seen_as })
+  every occurrence: Occurrence {
+    if @contains_within(resource, view, occurrence, steps)
+        and view_of(occurrence.situation) is some(seen_as) {
+      variants.has(Variant { type_name: occurrence.type_name, view: seen_as })
     }
   }
 }
 
-// Following references leads to every place that isn't hidden, in the view that it's seen in.
-proof fn Master.places_are_referred(
+// Following references leads to every occurrence that isn't hidden, in the view that it's seen in.
+proof fn Master.occurrences_are_referred(
   self,
   resource: Str,
   view: View,
@@ -225,12 +226,14 @@ proof fn Master.places_are_referred(
   decreases steps
   claim @has_all_shown(resource, view, variants, steps)
 
-  if steps > 0 { @places_are_referred(resource, view, variants, steps - 1) }
+  if steps > 0 {
+    @occurrences_are_referred(resource, view, variants, steps - 1)
+  }
 }
 
-proof fn Master.shown_place_is_referred(self, outer: Occurrence, inner: Occurrence) {
-  about @holds_directly(outer, inner)
-  claim if @holds_directly(outer, inner) and view_of(inner.situation) is some(inner_view) {
+proof fn Master.shown_occurrence_is_referred(self, outer: Occurrence, inner: Occurrence) {
+  about @contains_directly(outer, inner)
+  claim if @contains_directly(outer, inner) and view_of(inner.situation) is some(inner_view) {
     view_of(outer.situation) is some(outer_view)
       and @refers_to(
         Variant { type_name: outer.type_name, view: outer_view },

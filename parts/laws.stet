@@ -6,31 +6,31 @@ pub proof fn kept_rules_hold(
   master: Master,
   resource: Str,
   view: View,
-  place: Occurrence,
+  occurrence: Occurrence,
   rule: Rule,
   body: json.Tree,
   record: json.Tree,
 ) {
-  require master.can_hold(resource, view, place)
+  require master.can_contain(resource, view, occurrence)
   claim if master.derive(resource, view) returns schema {
-    if schema.kept.has(Kept { type_name: place.type_name, rule }) {
-      master.types.get(place.type_name) is some(:object(described))
-        and view_of(place.situation) is some(seen_as)
-        and master.form_in(schema, place) is some(form)
-        and (not (form.takes(body, seen_as) and described.gives(place.situation, body, record))
+    if schema.kept.has(Kept { type_name: occurrence.type_name, rule }) {
+      master.types.get(occurrence.type_name) is some(:object(described))
+        and view_of(occurrence.situation) is some(seen_as)
+        and master.form_in(schema, occurrence) is some(form)
+        and (not (form.takes(body, seen_as) and described.gives(occurrence.situation, body, record))
           or rule.holds(record))
     }
   }
 
   if master.derive(resource, view) returns schema {
-    if schema.kept.has(Kept { type_name: place.type_name, rule })
-        and master.types.get(place.type_name) is some(:object(described))
-        and view_of(place.situation) is some(seen_as) {
-      master.place_has_outline(schema, place, seen_as)
-      if master.form_in(schema, place) is some(form)
+    if schema.kept.has(Kept { type_name: occurrence.type_name, rule })
+        and master.types.get(occurrence.type_name) is some(:object(described))
+        and view_of(occurrence.situation) is some(seen_as) {
+      master.occurrence_has_outline(schema, occurrence, seen_as)
+      if master.form_in(schema, occurrence) is some(form)
           and form.takes(body, seen_as)
-          and described.gives(place.situation, body, record) {
-        described.outline_keeps(form, rule, place.situation, seen_as, body, record)
+          and described.gives(occurrence.situation, body, record) {
+        described.outline_keeps(form, rule, occurrence.situation, seen_as, body, record)
       }
     }
   }
@@ -41,36 +41,40 @@ pub proof fn valid_records_pass(
   master: Master,
   resource: Str,
   view: View,
-  place: Occurrence,
+  occurrence: Occurrence,
   body: json.Tree,
   record: json.Tree,
 ) {
-  require master.can_hold(resource, view, place)
+  require master.can_contain(resource, view, occurrence)
   claim if master.derive(resource, view) returns schema {
-    if master.types.get(place.type_name) is some(:object(described))
-        and view_of(place.situation) is some(seen_as)
-        and described.gives(place.situation, body, record)
+    if master.types.get(occurrence.type_name) is some(:object(described))
+        and view_of(occurrence.situation) is some(seen_as)
+        and described.gives(occurrence.situation, body, record)
         and described.is_valid(record) {
-      master.form_in(schema, place) is some(form) and form.takes(body, seen_as)
+      master.form_in(schema, occurrence) is some(form) and form.takes(body, seen_as)
     }
   }
 
   if master.derive(resource, view) returns schema {
-    if master.types.get(place.type_name) is some(:object(described))
-        and view_of(place.situation) is some(seen_as) {
-      master.place_has_outline(schema, place, seen_as)
-      if master.form_in(schema, place) is some(form)
+    if master.types.get(occurrence.type_name) is some(:object(described))
+        and view_of(occurrence.situation) is some(seen_as) {
+      master.occurrence_has_outline(schema, occurrence, seen_as)
+      if master.form_in(schema, occurrence) is some(form)
           and described.is_valid(record)
-          and described.gives(place.situation, body, record) {
-        described.outline_takes(form, place.situation, seen_as, body, record)
+          and described.gives(occurrence.situation, body, record) {
+        described.outline_takes(form, occurrence.situation, seen_as, body, record)
       }
     }
   }
 }
 
-// The definition that the schema's references lead to at this place.
-spec fn Master.form_in(self, schema: Schema, place: Occurrence) -> ObjectForm? {
-  name = try @names.get(Variant { type_name: place.type_name, view: try view_of(place.situation) })
+// The definition that the schema's references lead to at this occurrence.
+spec fn Master.form_in(self, schema: Schema, occurrence: Occurrence) -> ObjectForm? {
+  name = try @names.get(Variant {
+    type_name: occurrence.type_name,
+    view: try view_of(occurrence.situation),
+  })
+
   definition = try schema.definitions.get(name)
   if definition.content is :object(form) { form } else { none }
 }
@@ -144,15 +148,15 @@ proof fn Object.equal_form_has_outline(self, form: ObjectForm, own: ObjectForm, 
   }
 }
 
-proof fn Master.place_has_outline(self, schema: Schema, place: Occurrence, view: View) {
-  require view_of(place.situation) == view
-  require @is_defined(Variant { type_name: place.type_name, view }, schema.definitions)
-  claim if @types.get(place.type_name) is some(:object(described)) {
-    @form_in(schema, place) is some(form) and described.has_outline(form, view)
+proof fn Master.occurrence_has_outline(self, schema: Schema, occurrence: Occurrence, view: View) {
+  require view_of(occurrence.situation) == view
+  require @is_defined(Variant { type_name: occurrence.type_name, view }, schema.definitions)
+  claim if @types.get(occurrence.type_name) is some(:object(described)) {
+    @form_in(schema, occurrence) is some(form) and described.has_outline(form, view)
   }
 
-  if @types.get(place.type_name) is some(:object(described))
-      and @form_in(schema, place) is some(form) {
+  if @types.get(occurrence.type_name) is some(:object(described))
+      and @form_in(schema, occurrence) is some(form) {
     prove every own: ObjectForm {
       if described.has_outline(own, view) and form == own { described.has_outline(form, view) }
     } by {

@@ -26,7 +26,7 @@ spec fn Body.is_made_from(self, draft: Draft) -> Bool {
   }
 }
 
-// Whether a schema of this view may hold a definition of the other.
+// Whether a schema of this view may have a definition of the other.
 spec fn View.leads_to(self, other: View) -> Bool {
   other == self or (self == :update and other == :creation)
 }

@@ -5,7 +5,7 @@ part of schemaviews
 spec fn Master.is_rightly_kept(self, resource: Str, view: View, kept: Kept) -> Bool {
   some(:object(described)) = @types.get(kept.type_name) else return false
   described.has_rule(kept.rule) and every situation: Situation {
-    if @can_hold(resource, view, Occurrence { type_name: kept.type_name, situation }) {
+    if @can_contain(resource, view, Occurrence { type_name: kept.type_name, situation }) {
       described.can_keep(kept.rule, situation)
     }
   }
@@ -15,7 +15,7 @@ spec fn Master.is_rightly_kept(self, resource: Str, view: View, kept: Kept) -> B
 spec fn Master.is_rightly_deferred(self, resource: Str, view: View, deferred: Deferred) -> Bool {
   some(:object(described)) = @types.get(deferred.type_name) else return false
   described.has_rule(deferred.rule) and any situation: Situation {
-    @can_hold(resource, view, Occurrence { type_name: deferred.type_name, situation })
+    @can_contain(resource, view, Occurrence { type_name: deferred.type_name, situation })
       and described.is_reason(deferred.reason, deferred.rule, situation)
   }
 }
@@ -102,8 +102,10 @@ pub proof fn nothing_hidden_defers_nothing(master: Master, resource: Str, view: 
   claim if master.derive(resource, view) returns schema { schema.deferred.is_empty() }
 
   prove every steps: Int {
-    every place: Occurrence {
-      if master.holds_within(resource, view, place, steps) { place.situation == :shown(view) }
+    every occurrence: Occurrence {
+      if master.contains_within(resource, view, occurrence, steps) {
+        occurrence.situation == :shown(view)
+      }
     }
   } by {
     master.all_is_shown(resource, view, steps)
@@ -121,8 +123,8 @@ spec fn Master.hides_nothing(self, view: View) -> Bool {
 proof fn Master.all_is_shown(self, resource: Str, view: View, steps: Int) {
   require view != :update, @hides_nothing(view)
   decreases steps
-  claim every place: Occurrence {
-    if @holds_within(resource, view, place, steps) { place.situation == :shown(view) }
+  claim every occurrence: Occurrence {
+    if @contains_within(resource, view, occurrence, steps) { occurrence.situation == :shown(view) }
   }
 
   if steps > 0 { @all_is_shown(resource, view, steps - 1) }
