@@ -109,9 +109,9 @@ pub fn Master.derive(self, resource: Str, view: View) -> Schema fails UnknownRes
 
   // Each rule of each type that the resource can contain is either kept or deferred.
   claim if succeeds {
-    every path: List<Text> {
-      if @is_path(resource, path) {
-        @reports_all(path[path.size - 1], result.kept, result.deferred)
+    every occurrence: Occurrence {
+      if @can_contain(resource, view, occurrence) {
+        @reports_all(occurrence.type_name, result.kept, result.deferred)
       }
     }
   }

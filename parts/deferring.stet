@@ -36,9 +36,9 @@ data Occurrence { type_name: Text, situation: Situation }
 data Report { kept: List<Kept> = [], deferred: List<Deferred> = [] }
 
 fn Master.report(self, resource: Str, view: View) -> Report {
-  claim every path: List<Text> {
-    if @is_path(resource, path) {
-      @reports_all(path[path.size - 1], result.kept, result.deferred)
+  claim every occurrence: Occurrence {
+    if @can_contain(resource, view, occurrence) {
+      @reports_all(occurrence.type_name, result.kept, result.deferred)
     }
   }
 
@@ -134,24 +134,12 @@ fn Object.deferral(self, rule: Rule, situation: Situation) -> Reason? {
 
 // Returns each type that the resource can contain, with the situations that it can be in.
 fn Master.situations(self, resource: Str, view: View) -> Map<Text, List<Situation>> {
-  claim every path: List<Text> {
-    if @is_path(resource, path) { result.has(path[path.size - 1]) }
-  }
-
   claim every occurrence: Occurrence {
     @can_contain(resource, view, occurrence)
       == (result.get(occurrence.type_name) is some(listed) and listed.has(occurrence.situation))
   }
 
   occurrences = @occurrences(resource, view)
-  prove every path: List<Text> {
-    if @is_path(resource, path) {
-      any each in occurrences { each.type_name == path[path.size - 1] }
-    }
-  } by {
-    @path_is_covered(resource, path, occurrences)
-  }
-
   var found = Map<Text, List<Situation>>()
   for at, each in occurrences {
     invariant every occurrence: Occurrence {
@@ -166,8 +154,6 @@ fn Master.situations(self, resource: Str, view: View) -> Map<Text, List<Situatio
 }
 
 fn Master.occurrences(self, resource: Str, view: View) -> List<Occurrence> {
-  claim any start in result { start.type_name == resource }
-  claim @is_closed(result)
   claim every occurrence: Occurrence {
     @can_contain(resource, view, occurrence) == result.has(occurrence)
   }
@@ -182,7 +168,6 @@ fn Master.occurrences(self, resource: Str, view: View) -> List<Occurrence> {
   }
 
   prove @has_all_inner(occurrences)
-  prove @is_closed(occurrences)
   prove @is_search(resource, view, occurrences)
   proof @search_adds_none(resource, view, occurrences, occurrences.size)
   prove every steps: Int {
@@ -198,22 +183,20 @@ fn Master.occurrences(self, resource: Str, view: View) -> List<Occurrence> {
 
 fn Master.inner_occurrences(self, outer: Occurrence) -> List<Occurrence> {
   claim every inner: Occurrence { result.has(inner) == @contains_directly(outer, inner) }
+
+  // So `can_contain` leaves out no type that the resource leads to, even through a hidden field.
   claim every type_name: Text {
     if @types.get(outer.type_name) is some(body) and body.leads_to(type_name) {
       any inner in result { inner.type_name == type_name }
     }
+  } by {
+    @contains_all_named(outer, type_name)
   }
 
   @body(outer.type_name).occurrences(outer.situation)
 }
 
 fn Body.occurrences(self, situation: Situation) -> List<Occurrence> {
-  claim every type_name: Text {
-    if @leads_to(type_name) {
-      any inner in result { inner.type_name == type_name }
-    }
-  }
-
   claim every inner: Occurrence { result.has(inner) == @contains(situation, inner) }
 
   match self {
@@ -225,10 +208,6 @@ fn Body.occurrences(self, situation: Situation) -> List<Occurrence> {
 }
 
 fn Shape.occurrence(self, situation: Situation) -> Occurrence? {
-  claim every type_name: Text {
-    if @leads_to(type_name) { result is some(inner) and inner.type_name == type_name }
-  }
-
   claim every inner: Occurrence { (result == inner) == @contains(situation, false, inner) }
 
   match self {

@@ -48,6 +48,21 @@ spec fn Shape.contains(self, outer: Situation, is_optional: Bool, inner: Occurre
   inner.situation == if is_optional or self is :map(_) { :maybe_new } else { outer }
 }
 
+spec fn Shape.leads_to(self, type_name: Str) -> Bool {
+  match self {
+    :scalar(_) => false
+    :list(inner, _) | :map(inner) => inner.leads_to(type_name)
+    :named(name) => name == type_name
+  }
+}
+
+spec fn Body.leads_to(self, type_name: Str) -> Bool {
+  match self {
+    :alias(shape) => shape.leads_to(type_name)
+    :object(described) => any _, member in described.fields { member.shape.leads_to(type_name) }
+  }
+}
+
 spec fn Shape.has_list(self) -> Bool {
   self is :list(_, _) or (self is :map(value) and value.has_list())
 }
@@ -58,6 +73,14 @@ spec fn view_of(situation: Situation) -> View? {
 
 // Whether every full record has the field.
 spec fn Field.is_sure(self) -> Bool { @is_required or @default is not none }
+
+proof fn Master.contains_all_named(self, outer: Occurrence, type_name: Text) {
+  claim if @types.get(outer.type_name) is some(body) and body.leads_to(type_name) {
+    any situation in [outer.situation, :hidden, :maybe_new, :shown(:creation)] {
+      @contains_directly(outer, Occurrence { type_name, situation })
+    }
+  }
+}
 
 // A search of the master finds exactly those occurrences
 

@@ -51,51 +51,6 @@ spec fn Master.is_safe(self, definition: Definition, view: View) -> Bool {
     and described.is_safe_form(form, view)
 }
 
-// Which types a resource can contain
-
-spec fn Shape.leads_to(self, type_name: Str) -> Bool {
-  match self {
-    :scalar(_) => false
-    :list(inner, _) | :map(inner) => inner.leads_to(type_name)
-    :named(name) => name == type_name
-  }
-}
-
-spec fn Body.leads_to(self, type_name: Str) -> Bool {
-  match self {
-    :alias(shape) => shape.leads_to(type_name)
-    :object(described) => any _, member in described.fields { member.shape.leads_to(type_name) }
-  }
-}
-
-// Whether the path starts at the resource, and each type in it refers to the next.
-spec fn Master.is_path(self, resource: Str, path: [Text]) -> Bool {
-  path.size > 0 and path[0] == resource and every at in 1..path.size {
-    @types.get(path[at - 1]) is some(body) and body.leads_to(path[at])
-  }
-}
-
-spec fn Master.is_closed(self, occurrences: [Occurrence]) -> Bool {
-  every outer in occurrences {
-    every type_name: Text {
-      if @types.get(outer.type_name) is some(body) and body.leads_to(type_name) {
-        any inner in occurrences { inner.type_name == type_name }
-      }
-    }
-  }
-}
-
-proof fn Master.path_is_covered(self, resource: Str, path: [Text], occurrences: [Occurrence]) {
-  require @is_closed(occurrences), any start in occurrences { start.type_name == resource }
-  claim if @is_path(resource, path) {
-    any each in occurrences { each.type_name == path[path.size - 1] }
-  }
-
-  if path.size > 1 {
-    @path_is_covered(resource, path[..path.size - 1], occurrences)
-  }
-}
-
 // What's reported
 
 spec fn is_reported(type_name: Str, rule: Rule, kept: [Kept], deferred: [Deferred]) -> Bool {
