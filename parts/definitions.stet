@@ -91,16 +91,10 @@ spec fn Master.gives_default(self, member: Field, default: json.Tree?, view: Vie
   opaque
   described = member.default else return default is none
   given = default else return false
-  if view != :response { return keeps_all(described, given) }
-
-  every path: List<Step> {
-    every steps: Int {
-      match @hides(member.shape, path, :response, steps) {
-        some(true) => value_at(given, path) is none
-        some(false) => keeps(described, given, path)
-        none => true
-      }
-    }
+  if view == :response {
+    @is_shown_as(described, given, member.shape)
+  } else {
+    keeps_all(described, given)
   }
 }
 

@@ -3,14 +3,15 @@ part of schemaviews
 
 // The value has to fit its shape.
 fn Master.without_write_only(self, value: json.Tree, shape: Shape) -> json.Tree {
-  claim @is_shown_as(value, result, shape)
+  claim @is_exactly_shown_as(value, result, shape)
 
   match (@resolve(shape), value) {
     (:scalar(_), _) => copy value
     (:list(inner, _), :list(items)) => {
       var made = List<json.Tree>()
       for at, item in items {
-        invariant made.size == at and every i in 0..at { @is_shown_as(items[i], made[i], inner) }
+        invariant made.size == at
+          and every i in 0..at { @is_exactly_shown_as(items[i], made[i], inner) }
 
         made.push(@without_write_only(item, inner))
       }
@@ -24,7 +25,7 @@ fn Master.without_write_only(self, value: json.Tree, shape: Shape) -> json.Tree 
           if members.names[..at].has(name) {
             value.member_named(name) is some(given)
               and made.member_named(name) is some(shown)
-              and @is_shown_as(given, shown, inner)
+              and @is_exactly_shown_as(given, shown, inner)
           } else {
             made.member_named(name) is none
           }
@@ -47,7 +48,7 @@ fn Master.without_write_only(self, value: json.Tree, shape: Shape) -> json.Tree 
               } else {
                 value.member_named(name) is some(given)
                   and made.member_named(name) is some(shown)
-                  and @is_shown_as(given, shown, member.shape)
+                  and @is_exactly_shown_as(given, shown, member.shape)
               }
           } else {
             made.member_named(name) is none

@@ -82,15 +82,35 @@ spec fn Master.hides_alike(self, shape: Shape, other: Shape) -> Bool {
   }
 }
 
-// Whether `shown` has just what `full` has, less its write-only fields.
+// Whether `shown` has nothing at or inside a write-only field, and all else that `full` has.
 spec fn Master.is_shown_as(self, full: json.Tree, shown: json.Tree, shape: Shape) -> Bool {
   every path: List<Step> {
     every steps: Int {
       match @hides(shape, path, :response, steps) {
         some(true) => value_at(shown, path) is none
-        some(false) => keeps(full, shown, path) and keeps(shown, full, path)
+        some(false) => keeps(full, shown, path)
         none => true
       }
+    }
+  }
+}
+
+// Whether it also has nothing that `full` lacks.
+spec fn Master.is_exactly_shown_as(self, full: json.Tree, shown: json.Tree, shape: Shape) -> Bool {
+  @is_shown_as(full, shown, shape) and @keeps_visible(shown, full, shape, :response)
+}
+
+// Whether `after` has all that `before` has, apart from the fields that are off limits to the view.
+spec fn Master.keeps_visible(
+  self,
+  before: json.Tree,
+  after: json.Tree,
+  shape: Shape,
+  view: View,
+) -> Bool {
+  every path: List<Step> {
+    every steps: Int {
+      if @hides(shape, path, view, steps) == false { keeps(before, after, path) }
     }
   }
 }
@@ -114,11 +134,7 @@ spec fn keeps_unpatched(before: json.Tree, after: json.Tree, patch: json.Tree) -
 
 // Whether `after` has all that `before` has, apart from the server's fields.
 spec fn Master.keeps_unassigned(self, before: json.Tree, after: json.Tree, shape: Shape) -> Bool {
-  every path: List<Step> {
-    every steps: Int {
-      if @hides(shape, path, :update, steps) == false { keeps(before, after, path) }
-    }
-  }
+  @keeps_visible(before, after, shape, :update)
 }
 
 // The same, for one member

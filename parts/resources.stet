@@ -76,17 +76,7 @@ pub fn Resource.update<E>(
 // Returns a stored record as a response, with its defaults and without its write-only fields.
 pub fn Resource.show(self, stored: json.Tree) -> json.Tree fails Refusal {
   // Nothing is at or inside a write-only field, and all else that's stored is there.
-  claim if succeeds {
-    every path: List<Step> {
-      every steps: Int {
-        match @master.hides(@shape, path, :response, steps) {
-          some(true) => value_at(result, path) is none
-          some(false) => keeps(stored, result, path)
-          none => true
-        }
-      }
-    }
-  }
+  claim if succeeds { @master.is_shown_as(stored, result, @shape) }
 
   @master.without_write_only(@load(stored), @shape)
 }
