@@ -9,8 +9,11 @@ part parts/describing, parts/rules, parts/mistakes
 part parts/forms, parts/carrying, parts/deferring, parts/sharing, parts/defaults
 part parts/writing, parts/checking
 part parts/resources, parts/refusing, parts/filling, parts/merging, parts/asking, parts/hiding
-part parts/promises, parts/meaning, parts/occurrences, parts/verdicts, parts/definitions, parts/laws
-part parts/paths
+
+// The terms that the claims are written in, and their lemmas. Nothing in terms/ ever runs. Some of
+// it looks like the code that it checks, and has to stay apart, or one slip would change both.
+part terms/descriptions, terms/rules, terms/bodies, terms/occurrences, terms/reports
+part terms/schemas, terms/references, terms/laws, terms/records
 
 // A description that has been checked. Every name in it refers to something.
 pub type Master { types: Map<Text, Body>, names: Names }

@@ -1,5 +1,17 @@
-// When a rule may be kept, and when it may be deferred. It's only here for the proofs.
+// When a rule may be reported as kept, and when as deferred.
 part of schemaviews
+
+spec fn Master.reports_all(self, type_name: Str, kept: [Kept], deferred: [Deferred]) -> Bool {
+  some(:object(described)) = @types.get(type_name) else return true
+  every rule: Rule {
+    if described.has_rule(rule) { is_reported(type_name, rule, kept, deferred) }
+  }
+}
+
+spec fn is_reported(type_name: Str, rule: Rule, kept: [Kept], deferred: [Deferred]) -> Bool {
+  (any each in kept { each.type_name == type_name and each.rule == rule })
+    or any each in deferred { each.type_name == type_name and each.rule == rule }
+}
 
 // Whether the rule is one of the type's, and can be kept wherever the view has that type.
 spec fn Master.is_rightly_kept(self, resource: Str, view: View, kept: Kept) -> Bool {
@@ -39,60 +51,10 @@ spec fn Object.is_reason(self, reason: Reason, rule: Rule, situation: Situation)
   }
 }
 
-spec fn Rule.mentions(self, name: Text) -> Bool {
-  match self {
-    :required(first) => first == name
-    :needs(first, others) | :needs_when(first, _, others) => first == name or others.has(name)
-    :together(names) | :at_least_one(names) | :at_most_one(names) | :exactly_one(names) =>
-      names.has(name)
-  }
-}
-
 // Whether the rule names a required field that no default fills in.
 spec fn Object.needs_client(self, rule: Rule) -> Bool {
   any name, member in @fields {
     rule.mentions(name) and member.is_required and member.default is none
-  }
-}
-
-// Whether the rule holds of any record that has its required and defaulted fields.
-spec fn Object.marks_imply(self, rule: Rule) -> Bool {
-  match rule {
-    :required(name) => @is_sure(name)
-    :needs(_, others) | :needs_when(_, _, others) => every name in others { @is_sure(name) }
-    :together(names) => names.size <= 1 or every name in names { @is_sure(name) }
-    :at_least_one(names) => any name in names { @is_sure(name) }
-    :at_most_one(names) => names.size <= 1
-    :exactly_one(names) => names.size == 1 and @is_sure(names[0])
-  }
-}
-
-spec fn Object.is_sure(self, name: Str) -> Bool {
-  @fields.get(name) is some(member) and member.is_sure()
-}
-
-spec fn Object.rules_out_fact(self, name: Str, state: State) -> Bool {
-  state == :absent and @is_sure(name)
-}
-
-spec fn Object.rules_out(self, breach: [Fact]) -> Bool {
-  any fact in breach { @rules_out_fact(fact.name, fact.state) }
-}
-
-spec fn Object.rules_out_all(self, breaches: [List<Fact>]) -> Bool {
-  every breach in breaches { @rules_out(breach) }
-}
-
-spec fn Object.rules_out_pairs(
-  self,
-  names: [Text],
-  earlier: State,
-  later: State,
-  before: Int,
-) -> Bool {
-  every i in 0..min(before, names.size) {
-    @rules_out_fact(names[i], earlier)
-      or every j in i + 1..names.size { @rules_out_fact(names[j], later) }
   }
 }
 

@@ -1,4 +1,4 @@
-// Rules 4 and 5 of NOTES.md, for each object of a derived schema. It's only here for the proofs.
+// Rules 4 and 5 of NOTES.md, for each object of a derived schema.
 part of schemaviews
 
 // If a rule is in `kept`, then a body that passes can't give a full record that breaks it.

@@ -1,67 +1,5 @@
-// What a rule means, and how a body relates to its full record. It's only here for the proofs.
+// How a body goes with its full record, and so what a view's conflicts have to refuse.
 part of schemaviews
-
-spec fn has(record: json.Tree, name: Str) -> Bool { record.get(name) is not none }
-
-spec fn has_all(record: json.Tree, names: [Text]) -> Bool {
-  every name in names { has(record, name) }
-}
-
-spec fn has_any(record: json.Tree, names: [Text]) -> Bool {
-  any name in names { has(record, name) }
-}
-
-spec fn has_two(record: json.Tree, names: [Text]) -> Bool {
-  any i in 0..names.size {
-    any j in i + 1..names.size { has(record, names[i]) and has(record, names[j]) }
-  }
-}
-
-spec fn has_value(record: json.Tree, name: Str, value: Value) -> Bool {
-  record.get(name) is some(member) and value.matches(member)
-}
-
-spec fn Rule.holds(self, record: json.Tree) -> Bool {
-  match self {
-    :required(name) => has(record, name)
-    :needs(name, others) => not has(record, name) or has_all(record, others)
-    :needs_when(name, value, others) =>
-      not has_value(record, name, value) or has_all(record, others)
-    :together(names) => not has_any(record, names) or has_all(record, names)
-    :at_least_one(names) => has_any(record, names)
-    :at_most_one(names) => not has_two(record, names)
-    :exactly_one(names) => has_any(record, names) and not has_two(record, names)
-  }
-}
-
-spec fn Fact.holds(self, record: json.Tree) -> Bool {
-  match @state {
-    :present => has(record, @name)
-    :absent => not has(record, @name)
-    :equal(value) => has_value(record, @name, value)
-  }
-}
-
-spec fn all_hold(facts: [Fact], record: json.Tree) -> Bool {
-  every fact in facts { fact.holds(record) }
-}
-
-spec fn is_breached(breaches: [List<Fact>], record: json.Tree) -> Bool {
-  any breach in breaches { all_hold(breach, record) }
-}
-
-spec fn has_pair(
-  record: json.Tree,
-  names: [Text],
-  earlier: State,
-  later: State,
-  before: Int,
-) -> Bool {
-  any i in 0..min(before, names.size) {
-    Fact { name: names[i], state: earlier }.holds(record)
-      and any j in i + 1..names.size { Fact { name: names[j], state: later }.holds(record) }
-  }
-}
 
 // An object or a list may be filled in or trimmed on its way, but any other value stays as it is.
 spec fn is_alike(a: json.Tree, b: json.Tree) -> Bool {
@@ -131,10 +69,6 @@ spec fn Object.enforces(self, conflicts: [Conflict], rule: Rule, view: View) -> 
       if @goes_with(view, body, record) and not rule.holds(record) { any_applies(conflicts, body) }
     }
   }
-}
-
-spec fn Object.may_mention_all(self, names: [Text], view: View) -> Bool {
-  every name in names { @may_mention(name, view) }
 }
 
 spec fn Object.shows_all(self, facts: [Fact], view: View) -> Bool {

@@ -1,4 +1,4 @@
-// Where a type can occur in a view of a resource. It's only here for the proofs.
+// Which types a view of a resource can contain, and in which situations.
 part of schemaviews
 
 // Whether a view of the resource can contain this type in this situation.
@@ -70,9 +70,6 @@ spec fn Shape.has_list(self) -> Bool {
 spec fn view_of(situation: Situation) -> View? {
   if situation is :shown(view) { view } else if situation == :maybe_new { :update } else { none }
 }
-
-// Whether every full record has the field.
-spec fn Field.is_sure(self) -> Bool { @is_required or @default is not none }
 
 proof fn Master.contains_all_named(self, outer: Occurrence, type_name: Text) {
   claim if @types.get(outer.type_name) is some(body) and body.leads_to(type_name) {

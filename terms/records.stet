@@ -1,4 +1,4 @@
-// What's at each path of a record, and what may change it. It's only here for the proofs.
+// What a record has inside it, and what each call may change or hide.
 part of schemaviews
 
 type Step = member(Text) | item(Int)
