@@ -7,7 +7,7 @@ import json
 
 part parts/describing, parts/rules, parts/mistakes
 part parts/forms, parts/carrying, parts/deferring, parts/sharing, parts/defaults
-part parts/writing, parts/checking
+part parts/writing, parts/checking, parts/flaws, parts/numbers, parts/pointers
 part parts/resources, parts/refusing, parts/filling, parts/merging, parts/asking, parts/hiding
 
 // The terms that the claims are written in, and their lemmas. Nothing in terms/ ever runs. Some of

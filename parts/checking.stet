@@ -1,29 +1,6 @@
 // Checks a JSON value against a derived schema, as a JSON Schema validator would.
 part of schemaviews
 
-// The path is a JSON Pointer, such as "/members/0/name". It's empty for the whole value.
-pub data Invalid { path: Text, problem: Text }
-
-Invalid is Shown {
-  fn text(self) -> Text {
-    "{if @path.is_empty() { "the value" } else { without_controls(@path) }} {@problem}"
-  }
-}
-
-// A path holds a client's keys, which mustn't start a new line of a log or control a terminal.
-fn without_controls(path: Str) -> Text {
-  var words = ""
-  for char in path.chars {
-    if char is '\0'..='\u{1f}' | '\u{7f}'..='\u{9f}' | '\u{2028}' | '\u{2029}' {
-      words.add("\\u{Int(char).hex(4)}")
-    } else {
-      words.push_char(char)
-    }
-  }
-
-  words
-}
-
 // Fails with the first problem that it finds. It doesn't check the format of a text.
 pub fn Schema.check(self, value: json.Tree) fails Invalid {
   check_whole(value, :reference(@root), @definitions)
@@ -143,40 +120,4 @@ fn check_range<T>(amount: json.Number, range: Bounds<T>, write: fn(T) -> json.Tr
 fn compare(amount: json.Number, bound: json.Tree) -> Int fails Flaw {
   :number(limit) = bound else panic("a master's bounds are finite")
   amount.compare(limit) else fail flaw("has too long an exponent to compare")
-}
-
-// As in JSON Schema, 1.0 and 1e3 are whole numbers.
-fn is_whole(amount: json.Number) -> Bool {
-  source = amount.source.lower_ascii()
-  (mantissa, written_exponent) = source.cut('e')
-  (integral, written_fraction) = mantissa.trim_prefix("-").cut('.')
-  digits = integral + (written_fraction else "")
-  last_nonzero = digits.bytes.find_last_where(digit => digit != '0') else return true
-
-  // The exponent has to move the point past that digit. If it's too long for an Int, its sign
-  // decides.
-  exponent = written_exponent else "0"
-  shift = exponent.to_int() else return not exponent.starts_with("-")
-  shift > last_nonzero - integral.size
-}
-
-// A problem on its way out of a value. The steps are innermost first, since adding to the front of
-// a path at each level would take quadratic time.
-data Flaw {
-  steps: List<Text>,
-  problem: Text,
-  field_names: List<Text> = [],  // The fields that the problem names, of the object that has it.
-}
-
-fn flaw(problem: Str) -> Flaw { Flaw { steps: [], problem } }
-
-fn Flaw.inside(take self, step: Str) -> Flaw {
-  @steps.push(step)
-  self
-}
-
-fn Flaw.invalid(self) -> Invalid {
-  var path = ""
-  for step in reverse @steps { path.add("/{pointer_step(step)}") }
-  Invalid { path, problem: @problem }
 }

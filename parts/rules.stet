@@ -44,19 +44,6 @@ fn Value.matches(self, tree: json.Tree) -> Bool {
   }
 }
 
-fn equals_int(spelled: json.Number, amount: Int) -> Bool {
-  if spelled.compare(json.Number.from_int(amount)) is some(order) { return order == 0 }
-
-  // With an exponent that's too long to compare, the only Int that it can be is zero.
-  amount == 0 and is_zero(spelled)
-}
-
-fn is_zero(spelled: json.Number) -> Bool {
-  source = spelled.source.lower_ascii()
-  (mantissa, _) = source.cut('e')
-  not mantissa.bytes.any(digit => digit is '1'..='9')
-}
-
 fn Rule.field_names(self) -> List<Text> {
   claim every name: Text { result.has(name) == @mentions(name) }
 

@@ -147,9 +147,6 @@ fn write_reference(name: Str, prefix: Str) -> json.Tree {
   :text(prefix + pointer_step(name).percent_encode())
 }
 
-// Escapes a name as one step of a JSON Pointer (RFC 6901).
-fn pointer_step(name: Str) -> Text { name.replace("~", "~0").replace("/", "~1") }
-
 fn write_type(name: Str) -> json.Tree { one_member("type", :text(name)) }
 
 fn write_texts(texts: [Text]) -> json.Tree { :list(texts.map(each => json.from_text(each))) }

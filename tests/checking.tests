@@ -38,6 +38,14 @@ test "an integer is any whole number, however it's spelled" {
   }
 }
 
+test "a number is whole just when its exponent moves the point past its last digit that isn't 0" {
+  (mantissa, places) = each(("1200", -2), ("-1200.00", -2), ("7", 0), ("12.50", 1), ("0.003", 3))
+  letter = each("e", "E")
+  expect verdict(only(integer()), "{mantissa}{letter}{places}") == "ok"
+  expect verdict(only(integer()), "{mantissa}{letter}{places - 1}")
+    == "the value must be an integer"
+}
+
 test "bounds are inclusive and exact" {
   expect verdict(only(integer(1, 3)), each("1", "3.0")) == "ok"
   expect verdict(only(integer(1, 3)), "0") == "the value must be at least 1"
