@@ -3,11 +3,11 @@ part of schemaviews
 
 // Fails with the first problem that it finds. It doesn't check the format of a text.
 pub fn Schema.check(self, value: json.Tree) fails Invalid {
-  check_whole(value, :reference(@root), @definitions)
+  @check_for_flaw(value) catch found { fail found.invalid() }
 }
 
-fn check_whole(value: json.Tree, form: Form, definitions: Map<Text, Definition>) fails Invalid {
-  check_value(value, form, definitions) catch e { fail e.invalid() }
+fn Schema.check_for_flaw(self, value: json.Tree) fails Flaw {
+  check_value(value, :reference(@root), @definitions)
 }
 
 fn check_value(value: json.Tree, form: Form, definitions: Map<Text, Definition>) fails Flaw {

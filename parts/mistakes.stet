@@ -111,16 +111,16 @@ fn Master.check_values(self) {
     for _, member in described.fields {
       value = member.default else continue
       form = member.shape.form(:creation, @names)
-      check_whole(value, form, definitions) catch why {
-        fail Mistake.bad_default("{type_name}.{member.name}", why)
+      check_value(value, form, definitions) catch found {
+        fail Mistake.bad_default("{type_name}.{member.name}", found.invalid())
       }
     }
 
     for rule in described.rules {
       :needs_when(name, value, _) = rule else continue
       form = described.field(name).shape.form(:creation, @names)
-      check_whole(value.tree(), form, definitions) catch why {
-        fail Mistake.bad_rule_value("{type_name}.{name}", why)
+      check_value(value.tree(), form, definitions) catch found {
+        fail Mistake.bad_rule_value("{type_name}.{name}", found.invalid())
       }
     }
   }

@@ -43,7 +43,7 @@ pub fn Resource.create<E>(self, body: json.Tree, ask: fn(Question) -> Answer fai
   claim if succeeds { @record_schema.check(result) returns _ }
   claim if succeeds { stays_within_levels(result, @max_depth) }
 
-  @creation_schema.check(body) catch why { fail Refusal.wrong_body(why) }
+  check_body(body, @creation_schema)
   @complete(body, :new, ask)
 }
 
@@ -69,7 +69,7 @@ pub fn Resource.update<E>(
   }
 
   before = @load(stored)
-  @update_schema.check(patch) catch why { fail Refusal.wrong_body(why) }
+  check_body(patch, @update_schema)
   @complete(merged(before, patch), :patched(before, patch), ask)
 }
 
@@ -84,7 +84,7 @@ pub fn Resource.show(self, stored: json.Tree) -> json.Tree fails Refusal {
 // The record may have been stored before the master gained a defaulted field.
 fn Resource.load(self, stored: json.Tree) -> json.Tree fails Refusal {
   record = @master.filled(stored, @shape)
-  @record_schema.check(record) catch why { fail Refusal.wrong_stored(why) }
+  @check_stored(record)
   record
 }
 
@@ -97,26 +97,6 @@ fn Resource.complete<E>(
 ) -> json.Tree fails Refusal | E {
   var path = ""
   record = @master.with_answers(@master.filled(draft, @shape), @shape, origin, edit path, ask)
-  check_value(record, :reference(@record_schema.root), @record_schema.definitions) catch found {
-    fail Refusal.wrong_result(found.invalid(), @master.audience(found, @shape))
-  }
-
-  if not has_at_most_levels(record, @max_depth) {
-    why = Invalid { path: "", problem: "must be at most {@max_depth} levels deep" }
-    fail Refusal.wrong_result(why, :anyone)
-  }
-
+  @check_result(record)
   record
-}
-
-// `Tree.is_within` would also limit the size of the record's text.
-fn has_at_most_levels(value: json.Tree, levels: Size) -> Bool {
-  claim if result { stays_within_levels(value, levels) }
-
-  match value {
-    :list(items) => levels > 0 and items.all(item => has_at_most_levels(item, levels - 1))
-    :object(members) =>
-      levels > 0 and members.values.all(member => has_at_most_levels(member, levels - 1))
-    else => true
-  }
 }
