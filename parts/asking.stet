@@ -29,16 +29,12 @@ fn Origin.change(self) -> Change {
   }
 }
 
-fn Origin.inside_member(self, name: Str) -> Origin {
+fn Origin.inside(self, position: Position) -> Origin {
   :patched(stored, patch) = self else return self
+  :member(name) = position else return :new  // A list that's sent is replaced whole.
   before = stored.get(name) else return :new
   sent = patch.get(name) else return :untouched
   :patched(before, sent)
-}
-
-// A list that's sent is replaced whole.
-fn Origin.inside_list(self) -> Origin {
-  if self is :untouched { :untouched } else { :new }
 }
 
 // The value has to fit its shape, though it may lack fields. `path` leads to it, and is the same
@@ -53,8 +49,6 @@ fn Master.with_answers<E>(
 ) -> json.Tree fails E {
   claim if succeeds { @keeps_unassigned(value, result, shape) }
 
-  path_size = path.size
-
   match (@resolve(shape), value) {
     (:scalar(_), _) => copy value
     (:list(inner, _), :list(items)) => {
@@ -63,9 +57,7 @@ fn Master.with_answers<E>(
         invariant made.size == index
           and every i in 0..index { @keeps_unassigned(items[i], made[i], inner) }
 
-        path.add("/{index}")
-        made.push(@with_answers(item, inner, origin.inside_list(), edit path, ask))
-        path.truncate(path_size)
+        made.push(@part_with_answers(item, inner, origin, :item(index), edit path, ask))
       }
 
       :list(made)
@@ -77,25 +69,44 @@ fn Master.with_answers<E>(
           @keeps_unassigned_member(value, made, done, inner)
         }
 
-        path.add("/{pointer_step(key)}")
-        answered =
-          @with_answers(members.values[at], inner, origin.inside_member(key), edit path, ask)
-        _ = made.put(key, answered)
-        path.truncate(path_size)
+        given = members.values[at]
+        _ = made.put(key, @part_with_answers(given, inner, origin, :member(key), edit path, ask))
       }
 
       made
     }
-    (:named(type_name), _) =>
-      @object_with_answers(value, type_name, @object(type_name), origin, edit path, ask)
+    (:named(type_name), _) => {
+      described = @object(type_name)
+      made = @members_with_answers(value, described, origin, edit path, ask)
+      @with_own_answers(made, type_name, described, origin.change(), path, ask)
+    }
     else => panic("the value was checked against its shape")
   }
 }
 
-fn Master.object_with_answers<E>(
+// The same, for an item or a member. `origin` and `path` are those of the value that has it.
+fn Master.part_with_answers<E>(
+  self,
+  part: json.Tree,
+  shape: Shape,
+  origin: Origin,
+  position: Position,
+  edit path: Text,
+  ask: fn(Question) -> Answer fails E,
+) -> json.Tree fails E {
+  claim if succeeds { @keeps_unassigned(part, result, shape) }
+
+  path_size = path.size
+  add_step(edit path, position)
+  made = @with_answers(part, shape, origin.inside(position), edit path, ask)
+  path.truncate(path_size)
+  made
+}
+
+// Asks about what's inside an object's members, but not about the object's own fields.
+fn Master.members_with_answers<E>(
   self,
   value: json.Tree,
-  type_name: Str,
   described: Object,
   origin: Origin,
   edit path: Text,
@@ -108,7 +119,6 @@ fn Master.object_with_answers<E>(
   }
 
   :object(members) = value else panic("the value was checked against its shape")
-  path_size = path.size
   var made = json.from_members([])
   for at, name in members.names {
     invariant made is :object(_) and every done in members.names[..at] {
@@ -120,25 +130,35 @@ fn Master.object_with_answers<E>(
     if member.is_server_assigned {
       _ = made.put(name, given)  // The server gives this whole, so it's asked nothing inside.
     } else {
-      path.add("/{pointer_step(name)}")
-      _ = made.put(
-        name,
-        @with_answers(given, member.shape, origin.inside_member(name), edit path, ask),
-      )
-      path.truncate(path_size)
+      answered = @part_with_answers(given, member.shape, origin, :member(name), edit path, ask)
+      _ = made.put(name, answered)
     }
   }
 
+  made
+}
+
+// Asks about each of an object's own fields that the server assigns, and applies the answer.
+fn Master.with_own_answers<E>(
+  self,
+  take value: json.Tree,
+  type_name: Str,
+  described: Object,
+  change: Change,
+  path: Str,
+  ask: fn(Question) -> Answer fails E,
+) -> json.Tree fails E {
+  claim if succeeds and old value is :object(_) {
+    result is :object(_) and every name, member in described.fields {
+      member.is_server_assigned or result.member_named(name) == (old value).member_named(name)
+    }
+  }
+
+  var made = value
   for name, member in described.fields {
     if not member.is_server_assigned { continue }
 
-    match ask(Question {
-      type_name,
-      field_name: name,
-      path,
-      object: made,
-      change: origin.change(),
-    }) {
+    match ask(Question { type_name, field_name: name, path, object: made, change }) {
       :leave => {}
       :remove => _ = made.remove(name)
       :value(given) => {

@@ -1,6 +1,16 @@
 // Writes a path as a JSON Pointer (RFC 6901), and puts one into words.
 part of schemaviews
 
+// Where a part is, in the list or the object that has it.
+type Position = item(Size) | member(Str)
+
+fn add_step(edit path: Text, position: Position) {
+  match position {
+    :item(index) => path.add("/{index}")
+    :member(name) => path.add("/{pointer_step(name)}")
+  }
+}
+
 // Escapes a name as one step of a path.
 fn pointer_step(name: Str) -> Text { name.replace("~", "~0").replace("/", "~1") }
 
