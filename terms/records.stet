@@ -137,7 +137,7 @@ spec fn Master.keeps_unassigned(self, before: json.Tree, after: json.Tree, shape
   @keeps_visible(before, after, shape, :update)
 }
 
-// The same, for one member
+// The same, member by member
 
 spec fn keeps_member(before: json.Tree, after: json.Tree, name: Str) -> Bool {
   some(was) = before.member_named(name) else return true
@@ -178,4 +178,55 @@ spec fn Master.keeps_unassigned_field(
 ) -> Bool {
   member = described.fields.get(name) else return before.member_named(name) is none
   member.is_server_assigned or @keeps_unassigned_member(before, after, name, member.shape)
+}
+
+spec fn Master.shows_member(
+  self,
+  full: json.Tree,
+  shown: json.Tree,
+  name: Str,
+  shape: Shape,
+) -> Bool {
+  full.member_named(name) is some(given)
+    and shown.member_named(name) is some(seen)
+    and @is_exactly_shown_as(given, seen, shape)
+}
+
+// Whether `shown` shows these entries of a map, and has no others.
+spec fn Master.shows_entries(
+  self,
+  full: json.Tree,
+  shown: json.Tree,
+  keys: [Text],
+  inner: Shape,
+) -> Bool {
+  shown is :object(_) and every key: Text {
+    if keys.has(key) {
+      @shows_member(full, shown, key, inner)
+    } else {
+      shown.member_named(key) is none
+    }
+  }
+}
+
+// Whether `shown` shows those of these fields that aren't write-only, and has no other member.
+spec fn Master.shows_fields(
+  self,
+  full: json.Tree,
+  shown: json.Tree,
+  names: [Text],
+  described: Object,
+) -> Bool {
+  shown is :object(_) and every name: Text {
+    if names.has(name) {
+      described.fields.get(name) is some(member)
+        and if member.is_write_only {
+          shown.member_named(name) is none
+        } else {
+          @shows_member(full, shown, name, member.shape)
+        }
+    } else {
+      shown.member_named(name) is none
+    }
+  }
 }
