@@ -1,251 +1,24 @@
-// Derives the creation, update and response schemas of a resource from one master description.
+// Derives the creation, update and response schemas of a resource from one master description, and
+// creates, updates and shows its records. This file is just the outline.
 
 pub module
 
 import graph
 import json
 
-part parts/describing, parts/rules, parts/mistakes
-part parts/forms, parts/carrying, parts/deferring, parts/sharing, parts/defaults
+// Making a master. Start at `Master.new`, in masters.stet.
+part parts/describing, parts/rules, parts/masters, parts/mistakes, parts/sharing, parts/lookups
+
+// Deriving a view of it. Start at `Master.derive`, in deriving.stet.
+part parts/deriving, parts/forms, parts/carrying, parts/deferring, parts/defaults, parts/filling
+
+// Writing a view as JSON Schema, and checking a value against it.
 part parts/writing, parts/checking, parts/flaws, parts/numbers, parts/pointers
-part parts/resources, parts/refusing, parts/filling, parts/merging, parts/asking, parts/hiding
+
+// Creating, updating and showing records. Start at `Master.resource`, in resources.stet.
+part parts/resources, parts/merging, parts/asking, parts/hiding, parts/refusing
 
 // The terms that the claims are written in, and their lemmas. Nothing in terms/ ever runs. Some of
 // it looks like the code that it checks, and has to stay apart, or one slip would change both.
 part terms/descriptions, terms/rules, terms/bodies, terms/occurrences, terms/reports
 part terms/schemas, terms/references, terms/laws, terms/records
-
-// A description that has been checked. Every name in it refers to something.
-pub type Master { types: Map<Text, Body>, names: Names }
-
-type Body = object(Object) | alias(Shape)
-
-data Object { fields: Map<Text, Field>, rules: List<Rule> }
-
-// Checks a description. Its types may come in any order, and may refer to each other in cycles.
-// `separator` goes between a type's name and a view's suffix, as in "User-Create".
-pub fn Master.new(types: [NamedType], separator: Str = "") -> Master fails Mistake {
-  // The master is just what was described, so what's proved of it is proved of the description.
-  claim if succeeds {
-    result.types.size == types.size and every each in types {
-      result.types.get(each.name) is some(body) and body.is_made_from(each.draft)
-    }
-  }
-
-  var bodies = Map<Text, Body>()
-  for named_type in types {
-    if bodies.has(named_type.name) { fail Mistake.repeated_type(named_type.name) }
-    bodies[named_type.name] = named_type.body()
-  }
-
-  check_types(bodies)
-  master = Master { types: bodies, names: name_variants(bodies, separator) }
-  master.check_values()
-  master.check_defaults_end()
-  master
-}
-
-fn NamedType.body(self) -> Body fails Mistake {
-  claim if succeeds { result.is_made_from(@draft) }
-
-  match @draft {
-    :alias(shape) => :alias(shape)
-    :object(listed, rules) => {
-      var fields = Map<Text, Field>()
-      for member in listed {
-        if fields.has(member.name) { fail Mistake.repeated_field(@name, member.name) }
-        fields[member.name] = member
-      }
-
-      :object(Object { fields, rules })
-    }
-  }
-}
-
-// One view of one resource.
-pub type Schema {
-  pub readonly root: Text,                          // The name of the resource's own definition.
-  pub readonly definitions: Map<Text, Definition>,  // Just those that the root leads to.
-  pub readonly kept: List<Kept>,
-  pub readonly deferred: List<Deferred>,  // Check these on the full record.
-}
-
-// Derives a view of the type named `resource`.
-pub fn Master.derive(self, resource: Str, view: View) -> Schema fails UnknownResource {
-  claim fails == not @types.has(resource)
-
-  // The root is defined, and so is each name that a definition refers to.
-  claim if succeeds {
-    result.definitions.has(result.root) and every _, definition in result.definitions {
-      every name: Text {
-        if definition.content.refers_to(name) { result.definitions.has(name) }
-      }
-    }
-  }
-
-  // Wherever the view shows a type, the name that leads there has that type's definition.
-  claim if succeeds {
-    @names.get(Variant { type_name: resource, view }) == result.root
-      and every occurrence: Occurrence {
-        if @can_contain(resource, view, occurrence)
-            and view_of(occurrence.situation) is some(seen_as) {
-          @is_defined(
-            Variant { type_name: occurrence.type_name, view: seen_as },
-            result.definitions,
-          )
-        }
-      }
-  }
-
-  // No response mentions a write-only field, and no request a server-assigned one, at any depth.
-  claim if succeeds {
-    every _, definition in result.definitions { @is_safe(definition, view) }
-  }
-
-  // A response and a full record give each default, and a response's has no write-only field.
-  claim if succeeds and view is :response | :record {
-    every _, definition in result.definitions { @gives_defaults(definition, view) }
-  }
-
-  // Giving those defaults changes nothing else.
-  claim if succeeds { result.is_same_but_defaults(@derive_bare(resource, view)) }
-
-  // Each rule of each type that the resource can contain is either kept or deferred.
-  claim if succeeds {
-    every occurrence: Occurrence {
-      if @can_contain(resource, view, occurrence) {
-        @reports_all(occurrence.type_name, result.kept, result.deferred)
-      }
-    }
-  }
-
-  // A rule is only kept if it can be kept everywhere, and is only deferred for a reason that's
-  // true.
-  claim if succeeds {
-    (every each in result.kept { @is_rightly_kept(resource, view, each) })
-      and every each in result.deferred { @is_rightly_deferred(resource, view, each) }
-  }
-
-  var schema = @derive_bare(resource, view)
-  if view is :response | :record {
-    for _, edit definition in schema.definitions { @add_defaults(edit definition, view) }
-  }
-
-  schema
-}
-
-// Derives all of a view but the defaults of a response or a full record. Checking a value doesn't
-// need those, and once they're filled in, they can be far larger than the master.
-fn Master.derive_bare(self, resource: Str, view: View) -> Schema fails UnknownResource {
-  if not @types.has(resource) { fail UnknownResource { name: resource } }
-
-  start = Variant { type_name: resource, view }
-  variants = @variants(start)
-  prove every steps: Int { @has_all_shown(resource, view, variants, steps) } by {
-    @occurrences_are_referred(resource, view, variants, steps)
-  }
-
-  definitions = @definitions(variants, view)
-  Report { kept, deferred } = @report(resource, view)
-  Schema { root: name_of(start, @names), definitions, kept, deferred }
-}
-
-// Returns `start`, and all that it refers to at any depth.
-fn Master.variants(self, start: Variant) -> List<Variant> {
-  claim result.has(start) and @has_all_referred(result)
-  claim every variant in result { start.view.leads_to(variant.view) }
-
-  found = graph.reachable([start], outer => @references(outer))
-  variants = found.keys()
-  prove every outer in variants {
-    every inner: Variant {
-      if @refers_to(outer, inner) { found.has(inner) }
-    }
-  }
-
-  proof views_lead_on(start, variants, variants.size)
-  variants
-}
-
-fn Master.references(self, outer: Variant) -> List<Variant> {
-  claim every inner: Variant { result.has(inner) == @refers_to(outer, inner) }
-  claim every inner in result { outer.view.leads_to(inner.view) }
-
-  @body(outer.type_name).references(outer.view)
-}
-
-fn Master.definitions(self, variants: [Variant], view: View) -> Map<Text, Definition> {
-  proved require @has_all_referred(variants)
-  proved require every variant in variants { view.leads_to(variant.view) }
-  claim every variant in variants { @is_defined(variant, result) }
-  claim every _, definition in result {
-    @is_safe(definition, view) and @stays_within(definition, variants)
-  }
-
-  var definitions = Map<Text, Definition>()
-  for at, variant in variants {
-    invariant every done in variants[..at] { @is_defined(done, definitions) }
-    invariant every _, definition in definitions {
-      @is_safe(definition, view) and @stays_within(definition, variants)
-    }
-
-    invariant view is :creation | :update or every _, definition in definitions {
-      @defines(Variant { type_name: definition.type_name, view }, definition)
-    }
-
-    // An update can reach one name twice. Sharing isn't proved, so this checks that it was right.
-    name = name_of(variant, @names)
-    definition = @define(variant)
-    match definitions.get(name) {
-      some(shared) => if shared != definition { panic("only views that agree share a name") }
-      none => definitions[name] = definition
-    }
-  }
-
-  definitions
-}
-
-pub data UnknownResource { name: Text }
-
-UnknownResource is Shown {
-  fn text(self) -> Text { "no type is named {@name}" }
-}
-
-fn Master.body(self, type_name: Str) -> read Body {
-  @types.get(type_name) else panic("a master's names were checked when it was made")
-}
-
-// Follows aliases, so that a result that's `named` is an object. Whatever walks a value has to use
-// this loop, since a call for each alias at each level of a deep value would run out of stack.
-fn Master.resolve(self, shape: Shape) -> read Shape {
-  claim @hides_alike(shape, result)
-
-  var found: read Shape = shape
-
-  // allow(may-not-terminate): a master can't have a cycle of aliases.
-  while found is :named(type_name) and @body(type_name) is :alias(target) { found = target }
-
-  found
-}
-
-fn Master.object(self, type_name: Str) -> read Object {
-  :object(described) = @body(type_name) else panic("aliases were followed first")
-  described
-}
-
-fn Master.define(self, variant: Variant) -> Definition {
-  claim @is_safe(result, variant.view)
-  claim @defines(variant, result)
-  claim every name: Text {
-    if result.content.refers_to(name) {
-      any inner: Variant { @refers_to(variant, inner) and @names.get(inner) == name }
-    }
-  }
-
-  content = @body(variant.type_name).content(variant.view, @names)
-  Definition { type_name: variant.type_name, content }
-}
-
-fn Object.field(self, name: Str) -> read Field {
-  @fields.get(name) else panic("a master's rules were checked when it was made")
-}
