@@ -10,7 +10,10 @@ import json
 part parts/describing, parts/rules, parts/masters, parts/mistakes, parts/sharing, parts/lookups
 
 // Deriving a view of it. Start at `Master.derive`, in deriving.stet.
-part parts/deriving, parts/forms, parts/carrying, parts/deferring, parts/defaults, parts/filling
+part parts/deriving, parts/forms, parts/carrying, parts/deferring
+
+// Checking defaults, filling them in and giving them in a schema.
+part parts/defaults
 
 // Writing a view as JSON Schema, and checking a value against it.
 part parts/writing, parts/checking, parts/flaws, parts/numbers, parts/pointers

@@ -79,10 +79,7 @@ fn Field.property(self, name: Str, view: View, names: Names) -> Property {
       :update => false
       :response | :record => @is_in_every_record()
     },
-
-    // In an update, a default would overwrite a field that the client meant to leave alone. A
-    // response and a full record get theirs from `add_defaults`.
-    default: if view == :creation { @default } else { none },
+    default: @bare_default(view),
   }
 }
 

@@ -97,8 +97,7 @@ fn is_reversed<T: Ordered>(bounds: Bounds<T>) -> Bool {
   bounds.min is some(low) and bounds.max is some(high) and low > high
 }
 
-// A default stands in for what a client would have sent, so it has to pass as a creation. A
-// rule's value has to fit its field too, or a misspelling would turn the rule off.
+// Checks each value in the description, as if a client had sent it at creation.
 fn Master.check_values(self) {
   var definitions = Map<Text, Definition>()
   for type_name, _ in @types {
@@ -108,65 +107,23 @@ fn Master.check_values(self) {
 
   for type_name, body in @types {
     :object(described) = body else continue
-    for _, member in described.fields {
-      value = member.default else continue
-      form = member.shape.form(:creation, @names)
-      check_value(value, form, definitions) catch found {
-        fail Mistake.bad_default("{type_name}.{member.name}", found.invalid())
-      }
-    }
-
-    for rule in described.rules {
-      :needs_when(name, value, _) = rule else continue
-      form = described.field(name).shape.form(:creation, @names)
-      check_value(value.tree(), form, definitions) catch found {
-        fail Mistake.bad_rule_value("{type_name}.{name}", found.invalid())
-      }
-    }
+    @check_defaults_fit(type_name, described, definitions)
+    @check_rule_values(type_name, described, definitions)
   }
 }
 
-data FieldId { type_name: Text, name: Text }
-
-// An object inside a default gets its own defaults in turn. If one of those led back to the first,
-// a creation that left it out would have no full record.
-fn Master.check_defaults_end(self) {
-  var defaulted = List<FieldId>(), needs = List<(FieldId, FieldId)>()
-  for type_name, body in @types {
-    :object(described) = body else continue
-    for name, member in described.fields {
-      value = member.default else continue
-      outer = FieldId { type_name, name }
-      defaulted.push(outer)
-
-      var needed = Set<FieldId>()
-      @find_needed_defaults(value, member.shape, edit needed)
-      for inner in needed { needs.push((outer, inner)) }
+// A rule's value has to fit its field, or a misspelling would turn the rule off.
+fn Master.check_rule_values(
+  self,
+  type_name: Str,
+  described: Object,
+  definitions: Map<Text, Definition>,
+) {
+  for rule in described.rules {
+    :needs_when(name, value, _) = rule else continue
+    form = described.field(name).shape.form(:creation, @names)
+    check_value(value.tree(), form, definitions) catch found {
+      fail Mistake.bad_rule_value("{type_name}.{name}", found.invalid())
     }
-  }
-
-  if graph.dependency_order(defaulted, needs) is :cycle(fields) {
-    fail Mistake.default_cycle(fields.map(each => "{each.type_name}.{each.name}"))
-  }
-}
-
-// Adds each defaulted field that's left out anywhere in a value, which has to fit its shape.
-fn Master.find_needed_defaults(self, value: json.Tree, shape: Shape, edit needed: Set<FieldId>) {
-  match (@resolve(shape), value) {
-    (:scalar(_), _) => {}
-    (:list(inner, _), :list(items)) => for item in items {
-      @find_needed_defaults(item, inner, edit needed)
-    }
-    (:map(inner), :object(members)) => for each in members.values {
-      @find_needed_defaults(each, inner, edit needed)
-    }
-    (:named(type_name), _) => for name, member in @object(type_name).fields {
-      if value.get(name) is some(given) {
-        @find_needed_defaults(given, member.shape, edit needed)
-      } else if member.default is not none {
-        needed.add(FieldId { type_name, name })
-      }
-    }
-    else => panic("a master's defaults were checked against their shapes")
   }
 }
