@@ -1,6 +1,6 @@
 // A deep value gets an answer, however long the chain of aliases at each level.
-import json { Tree }
 import schemaviews { Master, NamedType, View, alias, field, list, map, named, object }
+import ./helpers { parse_deep }
 
 // A0 is an alias for A1, and so on to the last, which is an alias for N.
 fn chain(length: Size) -> List<NamedType> {
@@ -11,10 +11,6 @@ fn chain(length: Size) -> List<NamedType> {
 }
 
 const depth = 9990
-
-fn parse_deep(source: Str) -> Tree {
-  json.parse_with(source, json.Options { max_depth: 10_000 }).tree()
-}
 
 test "a body of 9,990 levels, with 50 aliases at each, is checked, created, shown and updated" {
   master = Master.new(chain(50) + [object("N", [field("n", named("A0"))])])

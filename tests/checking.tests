@@ -1,11 +1,10 @@
-import json
 import schemaviews {
   Master, Schema, Shape, View, alias, boolean, choice, field, integer, list, map, named, number,
   object, text,
 }
-import ./helpers { verdict }
+import ./helpers { one_alias, parse_deep, verdict }
 
-fn only(shape: Shape) -> Schema { Master.new([alias("It", shape)]).derive("It", :creation) }
+fn only(shape: Shape) -> Schema { one_alias(shape).derive("It", :creation) }
 
 test "a text's length is in code points" {
   expect verdict(only(text(2, 2)), `"é😀"`) == "ok"
@@ -111,6 +110,6 @@ test "a value is checked through an alias of any shape" {
 test "the deepest value that json reads can be checked" {
   depth = 10_000
   source = `{"next":`.repeat(depth - 1) + "\{}" + "}".repeat(depth - 1)
-  value = json.parse_with(source, json.Options { max_depth: depth }).tree()
+  value = parse_deep(source)
   Master.new([object("Link", [field("next", named("Link"))])]).derive("Link", :update).check(value)
 }

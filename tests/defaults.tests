@@ -3,7 +3,7 @@ import random
 import schemaviews {
   Master, Schema, View, alias, choice, field, integer, list, map, named, number, object, text,
 }
-import ./helpers { outline, parse, verdict }
+import ./helpers { outline, parse, verdict, written }
 import ./model/records { modeled_default }
 import ./draws/masters { master_of, world_of_defaults }
 
@@ -25,19 +25,14 @@ fn shop(view: View) -> Schema {
   master.derive("Shop", view)
 }
 
-// Returns a property of a definition, as JSON Schema.
-fn written(schema: Schema, name: Str, property: Str) -> Text {
-  schema.json_schema().at("$defs").at(name).at("properties").at(property).json()
-}
-
 test "a response gives a scalar's default, even if the server assigns it" {
   schema = shop(:response)
-  expect written(schema, "Shop", "state")
+  expect written(schema, ["Shop", "properties", "state"])
     == `{"type":"string","enum":["draft","live"],"default":"draft"}`
-  expect written(schema, "Shop", "rate") == `{"type":"number","default":1.50}`
-  expect written(schema, "Shop", "name") == `{"type":"string"}`
-  expect written(schema, "Prefs", "lang") == `{"type":"string","default":"en"}`
-  expect written(schema, "Prefs", "theme") == `{"type":"string"}`
+  expect written(schema, ["Shop", "properties", "rate"]) == `{"type":"number","default":1.50}`
+  expect written(schema, ["Shop", "properties", "name"]) == `{"type":"string"}`
+  expect written(schema, ["Prefs", "properties", "lang"]) == `{"type":"string","default":"en"}`
+  expect written(schema, ["Prefs", "properties", "theme"]) == `{"type":"string"}`
 }
 
 test "a response's default has the defaults inside it, in the master's order" {
@@ -45,9 +40,10 @@ test "a response's default has the defaults inside it, in the master's order" {
   prefs = `{"lang":"en","theme":"dark"}`
   desks = `[{"lang":"en"}]`
   sites = `{"z":{"lang":"nl","theme":"light"},"a":{"lang":"en"}}`
-  expect written(schema, "Shop", "prefs") == `{"$ref":"#/$defs/Prefs","default":` + prefs + "}"
-  expect parse(written(schema, "Shop", "desks")).at("default").json() == desks
-  expect parse(written(schema, "Shop", "sites")).at("default").json() == sites
+  expect written(schema, ["Shop", "properties", "prefs"])
+    == `{"$ref":"#/$defs/Prefs","default":` + prefs + "}"
+  expect written(schema, ["Shop", "properties", "desks", "default"]) == desks
+  expect written(schema, ["Shop", "properties", "sites", "default"]) == sites
   expect outline(schema, "Shop")
     == `name! state!="draft" rate!=1.50 ` + "prefs!={prefs} desks!={desks} sites!={sites}"
 }
@@ -64,7 +60,7 @@ test "a response and a full record share their types, and still require each def
 
 test "a creation gives each default just as it was described" {
   schema = shop(:creation)
-  expect written(schema, "ShopCreate", "prefs")
+  expect written(schema, ["ShopCreate", "properties", "prefs"])
     == `{"$ref":"#/$defs/PrefsCreate","default":{"theme":"dark"}}`
   expect outline(schema, "ShopCreate")
     == `name! rate=1.50 prefs={"theme":"dark"} desks=[{}] `
@@ -87,7 +83,8 @@ test "a default is given even if it lacks a required field that the server assig
   ])
 
   schema = master.derive("Board", each(View.response, View.record))
-  expect written(schema, "Board", "top") == `{"$ref":"#/$defs/Node","default":{"children":[]}}`
+  expect written(schema, ["Board", "properties", "top"])
+    == `{"$ref":"#/$defs/Node","default":{"children":[]}}`
   expect outline(schema, "Node") == "id! children!=[]"
 }
 

@@ -1,7 +1,7 @@
 // Puts every character into a key, wherever a key can be put into words.
 import json { Tree }
 import schemaviews { Invalid, Master, Refusal, alias, field, map, named, object, text }
-import ./helpers { parse }
+import ./helpers { parse, refusal_of, wordings }
 
 fn spelled(key: Str) -> Text {
   pieces = key.char_list().map(char => match Int(char) {
@@ -12,11 +12,10 @@ fn spelled(key: Str) -> Text {
   pieces.join("")
 }
 
-fn expect_refusal(call: fn() -> Tree fails Refusal, why: Invalid, logged: Str, sent: Str) {
-  expect call() fails refusal
-    and "{refusal}" == logged
-    and refusal.for_client() == sent
-    and refusal is :wrong_stored(found) | :wrong_body(found) | :wrong_result(found, _)
+fn expect_refusal(call: fn() -> Tree fails Refusal, why: Invalid, logged: Text, sent: Text) {
+  refusal = refusal_of(call)
+  expect wordings(refusal) == (logged, sent)
+  expect refusal is :wrong_stored(found) | :wrong_body(found) | :wrong_result(found, _)
     and found == why
 }
 

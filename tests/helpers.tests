@@ -1,5 +1,18 @@
-import json
-import schemaviews { ObjectForm, Schema }
+import json { Tree }
+import schemaviews { Master, ObjectForm, Refusal, Schema, Shape, alias }
+
+// Making input
+
+pub fn parse(source: Str) -> Tree { json.parse(source).tree() }
+
+pub fn parse_deep(source: Str) -> Tree {
+  json.parse_with(source, json.Options { max_depth: 10_000 }).tree()
+}
+
+// A master whose only type, It, has this shape.
+pub fn one_alias(shape: Shape) -> Master { Master.new([alias("It", shape)]) }
+
+// Reading a schema
 
 pub fn object_named(schema: Schema, name: Str) -> ObjectForm {
   :object(found) = schema.definitions[name].content else panic("{name} isn't an object")
@@ -20,16 +33,38 @@ pub fn outline(schema: Schema, name: Str) -> Text {
   entries.join(" ")
 }
 
-pub fn parse(source: Str) -> json.Tree { json.parse(source).tree() }
+// Returns a piece of the JSON Schema document. The path starts at a definition's name.
+pub fn written(schema: Schema, path: [Str]) -> Text? {
+  document = schema.json_schema()
+  var found: read Tree = try document.get("$defs")
+  for name in path { found = try found.get(name) }
+  found.json()
+}
+
+// Reading how a call ended
+
+pub fn text_or_failure<E: Shown>(call: fn() -> Text fails E) -> Text {
+  call() catch failure { "{failure}" }
+}
 
 // Returns what's wrong with a JSON text, or "ok".
 pub fn verdict(schema: Schema, source: Str) -> Text {
   value = parse(source)
-  schema.check(value) catch problem { return "{problem}" }
-  "ok"
+  text_or_failure(() => {
+    schema.check(value)
+    "ok"
+  })
 }
 
-pub fn passes(schema: Schema, body: json.Tree) -> Bool {
+pub fn passes(schema: Schema, body: Tree) -> Bool {
   schema.check(body) catch _ { return false }
   true
 }
+
+pub fn refusal_of(call: fn() -> Tree fails Refusal) -> Refusal {
+  _ = call() catch refusal { return refusal }
+  panic("the call wasn't refused")
+}
+
+// Returns the server's wording, and then the client's.
+pub fn wordings(refusal: Refusal) -> (Text, Text) { ("{refusal}", refusal.for_client()) }

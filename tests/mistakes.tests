@@ -7,7 +7,6 @@ import ./helpers { parse }
 import ./draws/masters { master_of, random_world, with_random_default }
 import ./draws/values { pick }
 import ./model/defaults { defaults_end, defaults_fit }
-import ./model/worlds { World }
 
 fn master_with(shape: Shape) -> Master { Master.new([object("Item", [field("value", shape)])]) }
 
@@ -50,6 +49,22 @@ test "aliases can't only name each other" {
   expect Master.new([alias("A", named("A"))]) fails :alias_cycle(_)
   expect Master.new([alias("A", named("B")), alias("B", named("A"))]) fails :alias_cycle(_)
   _ = Master.new([alias("A", named("B")), alias("B", text())])
+}
+
+fn master_with_rule(rule: Rule) -> Master {
+  kind = field("kind", choice(["card", "cash"])).defaults_to(:text("card"))
+  Master.new([object("It", [field("a", integer()), kind], [rule])])
+}
+
+test "a rule has to name fields of its type, once each, and values that they can have" {
+  expect master_with_rule(:needs("a", ["z"])) fails :unknown_field("It", "z")
+  expect master_with_rule(:needs("a", ["a"])) fails :repeated_field("It", "a")
+
+  empty = each(Rule.at_least_one([]), Rule.needs("a", []))
+  expect master_with_rule(empty) fails :empty_rule("It")
+
+  misspelled = Rule.needs_when("kind", :text("crad"), ["a"])
+  expect master_with_rule(misspelled) fails :bad_rule_value("It.kind", _)
 }
 
 test "a mistake says where it is" {
@@ -135,11 +150,6 @@ test "some random defaults end and some don't, so the test above isn't empty" {
 
 // Each test below puts one mistake somewhere in a random master that had none.
 
-fn mistake_in(world: World) -> Text {
-  _ = master_of(world) catch mistake { return "{mistake}" }
-  "no mistake"
-}
-
 test "a mistake in a field is found wherever it is, and whatever its marks" (seed: u32) {
   var rng = random.new(seed)
   var world = random_world(edit rng)
@@ -160,7 +170,7 @@ test "a mistake in a field is found wherever it is, and whatever its marks" (see
 
   edit fields = world.objects[name].fields
   fields.insert(rng.below(fields.size + 1), member)
-  expect mistake_in(world) == expected
+  expect master_of(world) fails mistake and "{mistake}" == expected
 }
 
 test "a mistake in a rule is found wherever it is" (seed: u32) {
@@ -182,15 +192,16 @@ test "a mistake in a rule is found wherever it is" (seed: u32) {
   (rule, expected) = pick(cases, edit rng)
   edit rules = world.objects[name].rules
   rules.insert(rng.below(rules.size + 1), rule)
-  expect mistake_in(world) == expected
+  expect master_of(world) fails mistake and "{mistake}" == expected
 }
 
 test "a mistake in an alias is found, even if nothing uses it" (seed: u32) {
   var rng = random.new(seed)
   var world = random_world(edit rng)
   world.aliases["It"] = pick([named("Z"), list(named("Z"))], edit rng)
-  expect mistake_in(world) == "It refers to Z, which isn't described"
+  expect master_of(world) fails mistake and "{mistake}" == "It refers to Z, which isn't described"
 
   world.aliases["It"] = map(choice([]))
-  expect mistake_in(world) == "the limits of It allow no value, or aren't finite"
+  expect master_of(world) fails mistake
+    and "{mistake}" == "the limits of It allow no value, or aren't finite"
 }

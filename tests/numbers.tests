@@ -1,7 +1,7 @@
 // A server can read each number that passed its checks.
 import json { Tree }
-import schemaviews { Answer, Master, Question, Shape, alias, field, integer, number, object }
-import ./helpers { parse }
+import schemaviews { Answer, Master, Question, Shape, field, integer, number, object }
+import ./helpers { one_alias, parse }
 
 // It reads the quantity as README.md shows.
 fn work_out_total(question: Question) -> Answer {
@@ -18,7 +18,7 @@ test "a server reads an integer in any spelling, and the record keeps the spelli
 }
 
 fn created(shape: Shape, spelled: Str) -> Tree {
-  Master.new([alias("It", shape)]).resource("It").create(parse(spelled), _ => :leave)
+  one_alias(shape).resource("It").create(parse(spelled), _ => :leave)
 }
 
 test "any integer with both bounds can be read, wherever its point is" (amount: Int, zeros: u8) {

@@ -1,9 +1,8 @@
 // What a refusal says to the server's log, and to its client.
-import json { Tree }
 import schemaviews {
-  Answer, Master, Refusal, Resource, alias, choice, field, list, map, named, object, text,
+  Answer, Master, Resource, alias, choice, field, list, map, named, object, text,
 }
-import ./helpers { parse, verdict }
+import ./helpers { parse, refusal_of, verdict, wordings }
 
 fn account_master() -> Master {
   account = [
@@ -25,15 +24,9 @@ fn account_master() -> Master {
 
 fn accounts() -> Resource { account_master().resource("Account") }
 
-// Returns the server's wording, and then the client's.
-fn wordings(call: fn() -> Tree fails Refusal) -> (Text, Text) {
-  _ = call() catch refusal { return ("{refusal}", refusal.for_client()) }
-  panic("the call wasn't refused")
-}
-
 fn patch_wordings(resource: Resource, stored: Str, patch: Str) -> (Text, Text) {
   (record, sent) = (parse(stored), parse(patch))
-  wordings(() => resource.update(record, sent, _ => :leave))
+  wordings(refusal_of(() => resource.update(record, sent, _ => :leave)))
 }
 
 fn both(wording: Str) -> (Text, Text) { (wording, wording) }
@@ -55,7 +48,7 @@ test "a client is told nothing about a wrong stored record" {
   expected: (Text, Text) =
     ("the stored record is wrong: /keys/sk_live/old isn't allowed", "the stored record is wrong")
   resource = accounts()
-  expect wordings(() => resource.show(stored)) == expected
+  expect wordings(refusal_of(() => resource.show(stored))) == expected
   expect patch_wordings(resource, stored.json(), `{}`) == expected
 }
 
@@ -96,7 +89,7 @@ test "a field is write-only by its place in the master, and not by how its name 
   )
 
   (pages, body, given) = (master.resource("Page"), parse(`{}`), Answer.value(parse(answer)))
-  (logged, sent) = wordings(() => pages.create(body, _ => given))
+  (logged, sent) = wordings(refusal_of(() => pages.create(body, _ => given)))
   expect logged == "the resulting record is wrong: {problem}"
   expect sent == if is_told { logged[..] } else { "the resulting record is wrong" }
 }
@@ -104,7 +97,7 @@ test "a field is write-only by its place in the master, and not by how its name 
 test "a line break in a client's key is escaped in words, and not in the path as data" {
   source = `{"email":"e","x\né admin":1}`
   (resource, body) = (accounts(), parse(source))
-  expect wordings(() => resource.create(body, _ => :leave))
+  expect wordings(refusal_of(() => resource.create(body, _ => :leave)))
     == both(`the body is wrong: /x\u000aé admin isn't allowed`)
   expect resource.create(body, _ => :leave) fails :wrong_body(why) and why.path == "/x\né admin"
   expect verdict(account_master().derive("Account", :creation), source)

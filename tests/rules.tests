@@ -3,7 +3,7 @@ import schemaviews {
   Field, Master, Rule, Schema, Shape, Value, View, boolean, choice, field, integer, number, object,
   text,
 }
-import ./helpers { verdict }
+import ./helpers { verdict, written }
 
 fn fields() -> List<Field> {
   [
@@ -27,17 +27,13 @@ fn with_rule_on(shape: Shape, value: Value) -> Schema {
   Master.new([described]).derive("It", :creation)
 }
 
-fn written(schema: Schema, keyword: Str) -> Text {
-  schema.json_definitions("").at(schema.root).get(keyword)?.json() else "nothing"
-}
-
 test "a rule about fields that a view shows is carried over whole" {
   schema = with_rule(:exactly_one(["a", "b"]), each(View.creation, View.response))
   expect verdict(schema, `{"kind": "cash", "a": 1}`) == "ok"
   expect verdict(schema, `{"kind": "cash"}`) == "the value must have a or have b"
   expect verdict(schema, `{"kind": "cash", "a": 1, "b": 2}`)
     == "the value must go without a or go without b"
-  expect written(schema, "allOf")
+  expect written(schema, [schema.root, "allOf"])
     == `[{"anyOf":[{"required":["a"]},{"required":["b"]}]},{"not":{"required":["a","b"]}}]`
 }
 
@@ -48,10 +44,10 @@ test "a rule never makes a client send a server-assigned field, or something in 
 
 test "what a rule says about the other fields still holds" {
   creation = with_rule(:together(["a", "id", "b"]), :creation)
-  expect written(creation, "dependentRequired") == `{"a":["b"],"b":["a"]}`
+  expect written(creation, [creation.root, "dependentRequired"]) == `{"a":["b"],"b":["a"]}`
 
   response = with_rule(:exactly_one(["a", "b", "secret"]), :response)
-  expect written(response, "allOf") == `[{"not":{"required":["a","b"]}}]`
+  expect written(response, [response.root, "allOf"]) == `[{"not":{"required":["a","b"]}}]`
 }
 
 test "a hidden field that every record has counts as present, and its rules are still deferred" {
@@ -81,7 +77,8 @@ test "a default counts as if it had been sent" {
   expect verdict(schema, each("\{}", `{"kind": "card"}`))
     == `the value must change kind from "card" or have a`
   expect verdict(schema, each(`{"a": 1}`, `{"kind": "cash"}`)) == "ok"
-  expect written(schema, "allOf") == `[{"not":{"properties":{"kind":{"const":"card"},"a":false}}}]`
+  expect written(schema, [schema.root, "allOf"])
+    == `[{"not":{"properties":{"kind":{"const":"card"},"a":false}}}]`
   expect verdict(with_rule(:needs("a", ["kind"]), :creation), `{"a": 1}`) == "ok"
   expect verdict(with_rule(:needs("kind", ["a"]), :creation), "\{}") == "the value must have a"
 }
@@ -138,20 +135,9 @@ test "a rule's value is written as it was given" {
     (text(), Value.text("1"), `"1"`),
   )
 
-  expect written(with_rule_on(shape, value), "allOf")
+  schema = with_rule_on(shape, value)
+  expect written(schema, [schema.root, "allOf"])
     == `[{"not":{"required":["a"],"properties":{"a":{"const":?},"b":false}}}]`.replace("?", source)
-}
-
-test "a rule has to name fields of its type, once each, and values that they can have" {
-  expect with_rule(:needs("a", ["z"]), :creation) fails :unknown_field("It", "z")
-  expect with_rule(:needs("a", ["a"]), :creation) fails :repeated_field("It", "a")
-  expect with_rule(each(Rule.at_least_one([]), Rule.needs("a", [])), :creation) fails :empty_rule(
-    "It"
-  )
-  expect with_rule(:needs_when("kind", :text("crad"), ["a"]), :creation) fails :bad_rule_value(
-    "It.kind",
-    _,
-  )
 }
 
 test "rules that no record can keep refuse every body" {
@@ -159,7 +145,7 @@ test "rules that no record can keep refuse every body" {
   schema = Master.new([object("It", both, [:at_most_one(["a", "b"])])]).derive("It", :creation)
   expect verdict(schema, `{"a": "", "b": ""}`)
     == "the value has a type whose rules contradict each other"
-  expect written(schema, "allOf") == `[{"not":{}}]`
+  expect written(schema, [schema.root, "allOf"]) == `[{"not":{}}]`
 }
 
 test "each kind of rule is put in its own words" {

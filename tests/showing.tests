@@ -1,13 +1,13 @@
 import schemaviews {
   Invalid, Master, Resource, UnknownResource, alias, field, list, map, named, number, object, text,
 }
-import ./helpers { parse }
+import ./helpers { parse, text_or_failure }
 import ./samples { first_folder, first_order, folders, orders }
 
 // Returns the response, or why there's none.
 fn shown(resource: Resource, stored: Str) -> Text {
   record = parse(stored)
-  resource.show(record).json() catch refusal { "{refusal}" }
+  text_or_failure(() => resource.show(record).json())
 }
 
 test "show takes out the write-only fields, also in a list" {

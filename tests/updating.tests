@@ -1,24 +1,23 @@
 import json
 import schemaviews {
-  Answer, Invalid, Master, Question, alias, field, integer, list, map, named, number, object, text,
+  Answer, Invalid, Master, field, integer, list, map, named, number, object, text,
 }
-import ./helpers { parse }
+import ./helpers { one_alias, parse, text_or_failure }
 import ./samples {
   OrderServer, answer_for_folder, first_folder, first_lines, first_order, folders, orders,
 }
 
 // Patches the first order, and returns the record or why there's none.
 fn updated(patch: Str, edit server: OrderServer, status: Answer = :leave) -> Text {
-  resource = orders()
-  (stored, sent) = (parse(first_order), parse(patch))
-  resource
-      .update(stored, sent, question => {
-        usual = server.answer(question)
-        if question.field_name == "status" { status } else { usual }
-      })
-      .json() catch refusal {
-    "{refusal}"
-  }
+  (resource, stored, sent) = (orders(), parse(first_order), parse(patch))
+  text_or_failure(() => {
+    record = resource.update(stored, sent, question => {
+      usual = server.answer(question)
+      if question.field_name == "status" { status } else { usual }
+    })
+
+    record.json()
+  })
 }
 
 test "an object that a patch makes gets its defaults, and its place in the master's order" {
@@ -141,6 +140,6 @@ test "a resource that's an alias is patched as its shape says, and numbers keep 
     ),
   )
 
-  resource = Master.new([alias("Price", shape)]).resource("Price")
+  resource = one_alias(shape).resource("It")
   expect resource.update(parse(stored), parse(patch), _ => panic("asked")).json() == expected
 }

@@ -2,22 +2,20 @@ import schemaviews {
   Master, Shape, View, alias, boolean, choice, field, integer, list, map, named, number, object,
   text,
 }
-import ./helpers { parse }
+import ./helpers { one_alias, parse, written }
 
-fn written(shape: Shape) -> Text {
-  Master.new([alias("It", shape)]).derive("It", :response).json_definitions("").at("It").json()
-}
+fn json_of(shape: Shape) -> Text? { written(one_alias(shape).derive("It", :response), ["It"]) }
 
 test "each shape is written with its limits" {
-  expect written(text()) == `{"type":"string"}`
-  expect written(text(1, 9, "email"))
+  expect json_of(text()) == `{"type":"string"}`
+  expect json_of(text(1, 9, "email"))
     == `{"type":"string","minLength":1,"maxLength":9,"format":"email"}`
-  expect written(choice(["a", "b"])) == `{"type":"string","enum":["a","b"]}`
-  expect written(integer(-1, 1)) == `{"type":"integer","minimum":-1,"maximum":1}`
-  expect written(number(max: 0.5)) == `{"type":"number","maximum":0.5}`
-  expect written(list(boolean(), 1, 2))
+  expect json_of(choice(["a", "b"])) == `{"type":"string","enum":["a","b"]}`
+  expect json_of(integer(-1, 1)) == `{"type":"integer","minimum":-1,"maximum":1}`
+  expect json_of(number(max: 0.5)) == `{"type":"number","maximum":0.5}`
+  expect json_of(list(boolean(), 1, 2))
     == `{"type":"array","items":{"type":"boolean"},"minItems":1,"maxItems":2}`
-  expect written(map(boolean())) == `{"type":"object","additionalProperties":{"type":"boolean"}}`
+  expect json_of(map(boolean())) == `{"type":"object","additionalProperties":{"type":"boolean"}}`
 }
 
 fn notes() -> Master {
@@ -79,12 +77,7 @@ test "a default of any shape is written in every view but an update" {
 
   for view in View.all {
     schema = master.derive("It", view)
-    default = schema.json_definitions("")
-      .at(schema.root)
-      .at("properties")
-      .at("value")
-      .get("default")
-      ?.json()
+    default = written(schema, [schema.root, "properties", "value", "default"])
     expect default == if view == :update { none } else { source }
   }
 }
