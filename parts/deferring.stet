@@ -134,6 +134,10 @@ fn Object.deferral(self, rule: Rule, situation: Situation) -> Reason? {
 
 // Returns each type that the resource can contain, with the situations that it can be in.
 fn Master.situations(self, resource: Str, view: View) -> Map<Text, List<Situation>> {
+  claim every _, listed in result {
+    any situation: Situation { listed.has(situation) }
+  }
+
   claim every occurrence: Occurrence {
     @can_contain(resource, view, occurrence)
       == (result.get(occurrence.type_name) is some(listed) and listed.has(occurrence.situation))

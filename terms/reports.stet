@@ -13,10 +13,15 @@ spec fn is_reported(type_name: Str, rule: Rule, kept: [Kept], deferred: [Deferre
     or any each in deferred { each.type_name == type_name and each.rule == rule }
 }
 
-// Whether the rule is one of the type's, and can be kept wherever the view has that type.
+// Whether the rule is one of the type's, the view has that type, and the rule can be kept wherever
+// it does.
 spec fn Master.is_rightly_kept(self, resource: Str, view: View, kept: Kept) -> Bool {
   some(:object(described)) = @types.get(kept.type_name) else return false
-  described.has_rule(kept.rule) and every situation: Situation {
+  is_contained = any situation: Situation {
+    @can_contain(resource, view, Occurrence { type_name: kept.type_name, situation })
+  }
+
+  described.has_rule(kept.rule) and is_contained and every situation: Situation {
     if @can_contain(resource, view, Occurrence { type_name: kept.type_name, situation }) {
       described.can_keep(kept.rule, situation)
     }
